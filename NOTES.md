@@ -1,0 +1,21 @@
+# Notes
+
+## Open questions
+- **Can a priority outrank length?** SPEC.md says "long bars first" and doesn't say what priorities
+  do. Here length decides, and priority settles ties. So the nine-day trip is never pushed out by
+  appointments, but an urgent appointment can be hidden behind unimportant long bars.
+- **Should "long bars first" give way when another order would hide nothing?** In two lanes, bars
+  over cells 0–2 and 4–6 both take the top lane. Bars over 2–3 and 3–4 then collide in the last lane
+  and are counted, though no cell has more than two items. Here long bars always go first.
+- **Are "hidden days" weekdays or single dates?** Both are offered: `hidden_columns` and
+  `hidden_cells`.
+
+## Rules that must always hold
+1. A bar stays in one lane throughout a row, and is drawn over exactly the days of its item there.
+2. No bar overlaps another bar or a count, or falls outside the lanes that fit.
+3. Nothing is lost or counted twice: in every cell, the visible items plus the hidden ones are
+   exactly the items that cover it.
+4. A count appears only where something is really hidden.
+5. Long bars come first: no bar is pushed down or out by a shorter one, except that the last lane
+   goes to a count when two bars want it.
+6. A bar is marked as continuing exactly where its item goes on beyond it.
