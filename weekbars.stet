@@ -2,7 +2,18 @@
 
 pub module
 
-part cells
+import ./lanes { Span }
+
+part cells, bars
+
+// Something that covers the cells from first to last, both included. It may begin before the grid
+// or end after it. The layout refers to an item by its index in the list that it was given.
+pub data Item {
+  first: Int,
+  last: Int,
+  // Among items of the same length, a higher priority gets a lane sooner.
+  priority: Int = 0,
+}
 
 // Cells are numbered from 0, row after row. Hiding a cell doesn't renumber the others.
 pub data Grid {
@@ -22,11 +33,32 @@ pub data Cell {
   number: Int,
   // Where to draw it, from 0, once the hidden columns have closed up.
   column: Int,
+  // The items that cover this cell but have no bar in its row, in the order that they wanted lanes.
+  // If there are any, the grid's last lane is free here, to show their count.
+  hidden: List<Int> = [],
+}
+
+// The part of an item's bar that's in one row.
+pub data Segment {
+  item: Int,
+  // From 0 at the top.
+  lane: Int,
+  // The cells at its two ends, neither of which is a hidden day.
+  first: Int,
+  last: Int,
+  // Where to draw it: from this column, across this many columns.
+  column: Int,
+  width: Int,
+  // Whether the item goes on past that end: in another row, on a hidden day or outside the grid.
+  continues_before: Bool,
+  continues_after: Bool,
 }
 
 pub data Row {
   // The cells that are shown, in order.
   cells: List<Cell>,
+  // The bars that are visible, in the order that they got lanes.
+  segments: List<Segment>,
 }
 
 pub data Layout {
@@ -35,7 +67,12 @@ pub data Layout {
   rows: List<Row>,
 }
 
-pub type Problem = negative_cell_count | no_cells_per_row | no_lanes | no_such_column(Int)
+pub type Problem =
+  | negative_cell_count
+  | no_cells_per_row
+  | no_lanes
+  | no_such_column(Int)
+  | ends_before_start(item: Int)
 
 Problem is Shown {
   fn text(self) -> Text {
@@ -44,15 +81,25 @@ Problem is Shown {
       :no_cells_per_row => "cells_per_row has to be at least 1"
       :no_lanes => "lanes has to be at least 1, so that a count has somewhere to go"
       :no_such_column(column) => "hidden column {column} isn't from 0 to cells_per_row - 1"
+      :ends_before_start(item) => "item {item} has its last cell before its first"
     }
   }
 }
 
-pub fn lay_out(grid: Grid) -> Layout fails Problem {
+// Cuts the items at the ends of rows, and gives lanes to the longest first. An item that gets no
+// lane in a row is listed as hidden in each cell that it covers there.
+pub fn lay_out(items: [Item], grid: Grid) -> Layout fails Problem {
   check_grid(grid)
+  if items.find_where(item => item.last < item.first) is some(index) {
+    fail :ends_before_start(index)
+  }
 
   hidden = HiddenDays { columns: Set.of(grid.hidden_columns), cells: Set.of(grid.hidden_cells) }
-  rows = List.filled_by(row_count(grid), row => Row { cells: shown_cells(grid, hidden, row) })
+  var rows = List<Row>()
+  for row, queue in queues_by_row(items, grid) {
+    rows.push(lay_out_row(items, queue, shown_cells(grid, hidden, row), grid.lanes))
+  }
+
   Layout { column_count: grid.cells_per_row - hidden.columns.size, rows }
 }
 
