@@ -1,0 +1,110 @@
+// Compares the package with a slow model that follows SPEC.md's words one item at a time, and
+// shares no code with it.
+import random
+import weekbars { Cell, Grid, Item, Layout, Row, Segment, lay_out }
+
+fn covers(item: Item, number: Int) -> Bool { item.first <= number <= item.last }
+
+fn goes_before(a: Item, b: Item) -> Bool {
+  if a.last - a.first != b.last - b.first { return a.last - a.first > b.last - b.first }
+  if a.priority != b.priority { return a.priority > b.priority }
+  a.first < b.first
+}
+
+fn is_over(bar: Segment, cell: Cell) -> Bool { bar.first <= cell.number <= bar.last }
+
+fn model_row(items: [Item], order: [Int], take cells: List<Cell>, lanes: Int) -> Row {
+  // Stack the bars as if there were no end to the lanes.
+  var bars = List<Segment>()
+  for index in order {
+    item = items[index]
+    own = cells.filter(cell => covers(item, cell.number))
+    first = own.first() else continue
+    last = own[own.size - 1]
+    var lane = 0
+    while bars.any(bar => bar.lane == lane and own.any(cell => is_over(bar, cell))) { lane += 1 }
+    bars.push(Segment {
+      item: index,
+      lane,
+      first: first.number,
+      last: last.number,
+      column: first.column,
+      width: last.column + 1 - first.column,
+      continues_before: covers(item, first.number - 1),
+      continues_after: covers(item, last.number + 1),
+    })
+  }
+
+  // Drop those that don't fit, and then those that are in the way of a count.
+  crowded = cells.filter(cell => bars.any(bar => bar.lane >= lanes and is_over(bar, cell)))
+  bars.retain(bar => {
+    bar.lane < lanes - 1 or (bar.lane == lanes - 1 and not crowded.any(cell => is_over(bar, cell)))
+  })
+
+  unseen = order.filter(index => not bars.any(bar => bar.item == index))
+  for edit cell in cells {
+    cell.hidden = unseen.filter(index => covers(items[index], cell.number))
+  }
+
+  Row { cells, segments: bars }
+}
+
+fn model(items: [Item], grid: Grid) -> Layout {
+  var order = List.filled_by(items.size, index => index)
+  order.sort_with((a, b) => goes_before(items[a], items[b]))
+
+  places = List.filled_by(grid.cells_per_row, place => place)
+  columns = places.filter(place => not grid.hidden_columns.has(place))
+  var rows = List<List<Cell>>()
+  for number in 0..grid.cell_count {
+    if number % grid.cells_per_row == 0 { rows.push([]) }
+    if columns.find(number % grid.cells_per_row) is some(column)
+        and not grid.hidden_cells.has(number) {
+      rows[rows.size - 1].push(Cell { number, column })
+    }
+  }
+
+  Layout {
+    column_count: columns.size,
+    rows: rows.map(cells => model_row(items, order, cells, grid.lanes)),
+  }
+}
+
+// Most items are short, as in a real calendar, and some hang over the grid's ends.
+fn random_item(edit rng: random.Rng, cell_count: Int) -> Item {
+  first = rng.below(cell_count + 6) - 3
+  extra = rng.below(if rng.below(4) == 0 { 15 } else { 3 })
+  Item { first, last: first + extra, priority: rng.below(3) - 1 }
+}
+
+test "random calendars agree with the model" (seed: u32) {
+  var rng = random.new(seed)
+  for _ in 0..10 {
+    cell_count = rng.below(43)
+    cells_per_row = 1 + rng.below(10)
+    grid = Grid {
+      cell_count,
+      cells_per_row,
+      lanes: 1 + rng.below(5),
+      hidden_columns: List.filled_by(rng.below(3), _ => rng.below(cells_per_row)),
+      hidden_cells: List.filled_by(rng.below(6), _ => rng.below(45) - 1),
+    }
+
+    items = List.filled_by(rng.below(50), _ => random_item(edit rng, cell_count))
+    expect lay_out(items, grid) == model(items, grid)
+  }
+}
+
+test "every three items over a small grid agree with the model" {
+  var choices = List<Item>()
+  for first in 0..5 {
+    for last in first..5 { choices.push(Item { first, last }) }
+  }
+
+  grid = Grid { cell_count: 5, cells_per_row: 4, lanes: each(1..4), hidden_cells: [each(-1..5)] }
+  for a in choices {
+    for b in choices {
+      for c in choices { expect lay_out([a, b, c], grid) == model([a, b, c], grid) }
+    }
+  }
+}
