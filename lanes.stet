@@ -1,6 +1,8 @@
 // Shares out the lanes of one row. It knows nothing of items or days, only of spans that each want
 // a run of positions.
 
+part proofs/demand
+
 // The positions from start up to, but not including, end.
 pub data Span { start: Size, end: Size } where start < end
 
@@ -9,9 +11,30 @@ pub data Span { start: Size, end: Size } where start < end
 pub fn assign(spans: [Span], width: Size, lane_count: Int) -> List<Int?> {
   require lane_count >= 1, every span in spans { span.end <= width }
 
+  claim result.size == spans.size
+  claim are_below(result, lane_count) and never_collide(spans, result)
+
+  // A hidden span leaves the last lane empty.
+  claim every i in 0..spans.size {
+    every j in 0..spans.size {
+      if result[i] is none and result[j] == lane_count - 1 { not spans[i].meets(spans[j]) }
+    }
+  }
+
+  // A span is only hidden if it meets another one that's hidden.
+  claim every i in 0..spans.size {
+    if result[i] is none { has_rival(spans, result, i) }
+  }
+
+  // A span only passes over a lane that an earlier span has taken from it.
+  claim keeps_turns(spans, result, lane_count - 1)
+
   last_lane = lane_count - 1
   var lanes = List<Int?>.filled(spans.size, none)
   for lane in 0..last_lane {
+    invariant lanes.size == spans.size and are_below(lanes, lane) and never_collide(spans, lanes)
+    invariant keeps_turns(spans, lanes, lane)
+
     if lanes.all(each => each is not none) { break }
     fill_lane(spans, width, lane, edit lanes)
   }
@@ -22,9 +45,40 @@ pub fn assign(spans: [Span], width: Size, lane_count: Int) -> List<Int?> {
 
 // Gives the lane to each span that's still waiting, in turn, if there's room for it.
 fn fill_lane(spans: [Span], width: Size, lane: Int, edit lanes: [Int?]) {
+  proved require lanes.size == spans.size, every span in spans { span.end <= width }
+  proved require lane >= 0 and are_below(lanes, lane) and never_collide(spans, lanes)
+
+  claim are_below(lanes, lane + 1) and never_collide(spans, lanes)
+  claim only_adds(old lanes, lanes, lane)
+  claim every i in 0..spans.size {
+    if lanes[i] is none { is_blocked(spans, lanes, i, lane) }
+  }
+
   var is_taken = List.filled(width, false)
   for index, span in spans {
+    invariant are_below(lanes, lane + 1) and never_collide(spans, lanes)
+    invariant every i in 0..spans.size {
+      if lanes[i] == lane {
+        every at in spans[i].start..spans[i].end { is_taken[at] }
+      }
+    }
+
+    invariant only_adds(old lanes, lanes, lane)
+    invariant every at in 0..width {
+      if is_taken[at] {
+        any i in 0..index { lanes[i] == lane and spans[i].holds(at) }
+      }
+    }
+
+    invariant every i in 0..index {
+      if lanes[i] is none { is_blocked(spans, lanes, i, lane) }
+    }
+
     if lanes[index] is not none or is_taken[span.start..span.end].has(true) { continue }
+    prove every i in 0..spans.size {
+      if spans[i].meets(span) { not is_taken[max(spans[i].start, span.start)] }
+    }
+
     lanes[index] = lane
     for at in span.start..span.end { is_taken[at] = true }
   }
@@ -33,15 +87,90 @@ fn fill_lane(spans: [Span], width: Size, lane: Int, edit lanes: [Int?]) {
 // Where two waiting spans meet, one has to be hidden, and its count then takes the lane from the
 // other. So the last lane only goes to a span that no other waiting span meets.
 fn fill_last_lane(spans: [Span], width: Size, lane: Int, edit lanes: [Int?]) {
+  proved require lanes.size == spans.size, every span in spans { span.end <= width }
+
+  claim every i in 0..spans.size { lanes[i] == after_last_lane(spans, old lanes, i, lane) }
+
+  demand = demand_of(spans, width, lanes)
+  for index, span in spans {
+    invariant every i in index..spans.size { lanes[i] == (old lanes)[i] }
+    invariant every i in 0..index { lanes[i] == after_last_lane(spans, old lanes, i, lane) }
+
+    if lanes[index] is not none { continue }
+    proof rival_shows_in_demand(spans, old lanes, demand, index)
+    if demand[span.start..span.end].all(count => count == 1) { lanes[index] = lane }
+  }
+}
+
+// How many waiting spans want each position.
+fn demand_of(spans: [Span], width: Size, lanes: [Int?]) -> List<Int> {
+  proved require lanes.size == spans.size, every span in spans { span.end <= width }
+
+  claim result.size == width
+  claim every at in 0..width { result[at] == waiting_at(spans, lanes, at, spans.size) }
+
   var demand = List.filled(width, 0)
   for index, span in spans {
+    invariant every at in 0..width { demand[at] == waiting_at(spans, lanes, at, index) }
+
     if lanes[index] is not none { continue }
     for at in span.start..span.end { demand[at] += 1 }
   }
 
-  for index, span in spans {
-    if lanes[index] is none and demand[span.start..span.end].all(count => count == 1) {
-      lanes[index] = lane
+  demand
+}
+
+// The terms that the claims above use.
+
+pub spec fn Span.holds(self, at: Int) -> Bool { @start <= at < @end }
+
+pub spec fn Span.meets(self, other: Span) -> Bool { @start < other.end and other.start < @end }
+
+pub spec fn are_below(lanes: [Int?], limit: Int) -> Bool {
+  every each in lanes {
+    if each is some(lane) { 0 <= lane < limit }
+  }
+}
+
+pub spec fn never_collide(spans: [Span], lanes: [Int?]) -> Bool {
+  lanes.size == spans.size and every i in 0..spans.size {
+    every j in 0..spans.size {
+      if i != j and lanes[i] is not none and lanes[i] == lanes[j] { not spans[i].meets(spans[j]) }
     }
   }
+}
+
+// Whether span i meets another span that has no lane.
+pub spec fn has_rival(spans: [Span], lanes: [Int?], i: Int) -> Bool {
+  lanes.size == spans.size
+    and 0 <= i < spans.size
+    and any j in 0..spans.size { j != i and lanes[j] is none and spans[i].meets(spans[j]) }
+}
+
+// Whether span i meets an earlier span that has the lane.
+pub spec fn is_blocked(spans: [Span], lanes: [Int?], i: Int, lane: Int) -> Bool {
+  lanes.size == spans.size and 0 <= i < spans.size and any j in 0..i {
+    lanes[j] is some(held) and held == lane and spans[i].meets(spans[j])
+  }
+}
+
+// Whether each span was blocked from all the lanes above its own, or above limit if it has none.
+pub spec fn keeps_turns(spans: [Span], lanes: [Int?], limit: Int) -> Bool {
+  every i in 0..lanes.size {
+    every lane in 0..(lanes[i] else limit) { is_blocked(spans, lanes, i, lane) }
+  }
+}
+
+// Whether the only change is that some waiting spans got the lane.
+spec fn only_adds(before: [Int?], after: [Int?], lane: Int) -> Bool {
+  after.size == before.size and every i in 0..before.size {
+    after[i] == before[i] or (before[i] is none and after[i] == lane)
+  }
+}
+
+// The lane that span i has once the last lane has been given out.
+spec fn after_last_lane(spans: [Span], lanes: [Int?], i: Int, last_lane: Int) -> Int? {
+  require 0 <= i < lanes.size
+
+  if lanes[i] is none and not has_rival(spans, lanes, i) { last_lane } else { lanes[i] }
 }
