@@ -22,6 +22,8 @@ fn queues_by_row(items: [Item], grid: Grid) -> List<List<Int>> {
 }
 
 fn lay_out_row(items: [Item], queue: [Int], take cells: List<Cell>, lane_count: Int) -> Row {
+  claim are_same_cells(result.cells, old cells)
+
   // An item that's only on hidden days in this row has no span, and so takes no lane.
   var owners = List<Int>(), spans = List<Span>()
   for index in queue {
@@ -33,6 +35,8 @@ fn lay_out_row(items: [Item], queue: [Int], take cells: List<Cell>, lane_count: 
 
   var segments = List<Segment>()
   for at, assigned in lanes.assign(spans, cells.size, lane_count) {
+    invariant are_same_cells(cells, old cells)
+
     index = owners[at]
     span = spans[at]
     if assigned is some(lane) {
@@ -62,5 +66,12 @@ fn segment(item: Item, index: Int, lane: Int, first: Cell, last: Cell) -> Segmen
     width: last.column - first.column + 1,
     continues_before: item.first < first.number,
     continues_after: item.last > last.number,
+  }
+}
+
+// Whether two lists of cells differ only in what they hide.
+spec fn are_same_cells(a: [Cell], b: [Cell]) -> Bool {
+  a.size == b.size and every at in 0..a.size {
+    a[at].number == b[at].number and a[at].column == b[at].column
   }
 }

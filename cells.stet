@@ -8,9 +8,31 @@ data HiddenDays { columns: Set<Int>, cells: Set<Int> }
 fn row_count(grid: Grid) -> Int { grid.cell_count.ceil_div(grid.cells_per_row) }
 
 fn shown_cells(grid: Grid, hidden: HiddenDays, row: Int) -> List<Cell> {
+  proved require grid.is_valid() and row >= 0
+  proved require every place: Int { hidden.columns.has(place) == grid.hidden_columns.has(place) }
+  proved require every number: Int { hidden.cells.has(number) == grid.hidden_cells.has(number) }
+
+  claim are_cells_of(result, grid, row)
+  claim every cell in result { cell.hidden.is_empty() }
+
   start = row * grid.cells_per_row
   var cells = List<Cell>(), column = 0
   for place in 0..min(grid.cells_per_row, grid.cell_count - start) {
+    invariant are_in_order(cells) and column == grid.column_of(place)
+    invariant every cell in cells { cell.column == grid.column_of(cell.number - start) }
+    invariant every cell in cells {
+      grid.shows(row, cell.number)
+        and cell.number < start + place
+        and cell.column < column
+        and cell.hidden.is_empty()
+    }
+
+    invariant every number in 0..start + place {
+      if grid.shows(row, number) {
+        any cell in cells { cell.number == number }
+      }
+    }
+
     if hidden.columns.has(place) { continue }
     if not hidden.cells.has(start + place) { cells.push(Cell { number: start + place, column }) }
     column += 1

@@ -4,7 +4,7 @@ pub module
 
 import ./lanes { Span }
 
-part cells, bars
+part cells, bars, rules
 
 // Something that covers the cells from first to last, both included. It may begin before the grid
 // or end after it. The layout refers to an item by its index in the list that it was given.
@@ -89,6 +89,17 @@ Problem is Shown {
 // Cuts the items at the ends of rows, and gives lanes to the longest first. An item that gets no
 // lane in a row is listed as hidden in each cell that it covers there.
 pub fn lay_out(items: [Item], grid: Grid) -> Layout fails Problem {
+  claim succeeds == (grid.is_valid() and every item in items { item.first <= item.last })
+
+  // The rows hold each cell that isn't a hidden day, once and in order.
+  claim if succeeds {
+    result.rows.size == grid.cell_count.ceil_div(grid.cells_per_row)
+  }
+
+  claim if succeeds {
+    every at, row in result.rows { are_cells_of(row.cells, grid, at) }
+  }
+
   check_grid(grid)
   if items.find_where(item => item.last < item.first) is some(index) {
     fail :ends_before_start(index)
@@ -97,6 +108,8 @@ pub fn lay_out(items: [Item], grid: Grid) -> Layout fails Problem {
   hidden = HiddenDays { columns: Set.of(grid.hidden_columns), cells: Set.of(grid.hidden_cells) }
   var rows = List<Row>()
   for row, queue in queues_by_row(items, grid) {
+    invariant rows.size == row and every at, done in rows { are_cells_of(done.cells, grid, at) }
+
     rows.push(lay_out_row(items, queue, shown_cells(grid, hidden, row), grid.lanes))
   }
 
@@ -104,6 +117,8 @@ pub fn lay_out(items: [Item], grid: Grid) -> Layout fails Problem {
 }
 
 fn check_grid(grid: Grid) fails Problem {
+  claim succeeds == grid.is_valid()
+
   if grid.cell_count < 0 { fail :negative_cell_count }
   if grid.cells_per_row < 1 { fail :no_cells_per_row }
   if grid.lanes < 1 { fail :no_lanes }
