@@ -2,16 +2,43 @@
 
 part of weekbars
 
+// The parts of items that are in one row. The item with index owners[i] covers the row's cells at
+// the positions spans[i].
+data Pieces { owners: List<Int>, spans: List<Span> }
+
 // Items want lanes in the order of this key. The length is the whole item's, so a long bar keeps
 // its place in a row that holds only its last day. It's an i128 since first and last are any Ints.
 fn rank(item: Item) -> (i128, i128, Int) {
   (i128(item.first) - item.last, -i128(item.priority), item.first)
 }
 
+// The indexes of all the items, in the order that they want lanes.
+fn ranked(items: [Item]) -> List<Int> {
+  claim is_queue(result, items)
+  claim every index in 0..items.size { result.has(index) }
+
+  List.filled_by(items.size, index => index).sorted_by(index => rank(items[index]))
+}
+
 // For each row, the indexes of the items that reach into it, in the order that they want lanes.
 fn queues_by_row(items: [Item], grid: Grid) -> List<List<Int>> {
+  proved require grid.is_valid()
+
+  claim result.size == row_count(grid)
+  claim every queue in result { is_queue(queue, items) }
+  claim every row, queue in result {
+    every index, item in items {
+      if reaches(item, grid, row) { queue.has(index) }
+    }
+  }
+
+  order = ranked(items)
   var queues = List.filled(row_count(grid), List<Int>())
-  for index in List.filled_by(items.size, index => index).sorted_by(index => rank(items[index])) {
+  for at, index in order {
+    invariant every row, queue in queues {
+      queue == order[..at].filter(each => reaches(items[each], grid, row))
+    }
+
     first = max(items[index].first, 0)
     last = min(items[index].last, grid.cell_count - 1)
     if first > last { continue }
@@ -22,56 +49,102 @@ fn queues_by_row(items: [Item], grid: Grid) -> List<List<Int>> {
 }
 
 fn lay_out_row(items: [Item], queue: [Int], take cells: List<Cell>, lane_count: Int) -> Row {
-  claim are_same_cells(result.cells, old cells)
+  proved require lane_count >= 1 and is_queue(queue, items) and has_all(queue, items, cells)
+  proved require are_in_order(cells), every cell in cells { cell.hidden.is_empty() }
 
-  // An item that's only on hidden days in this row has no span, and so takes no lane.
-  var owners = List<Int>(), spans = List<Span>()
-  for index in queue {
-    if span_of(items[index], cells) is some(span) {
-      owners.push(index)
-      spans.push(span)
+  claim are_same_cells(result.cells, old cells)
+  claim result.keeps_the_rules(items, lane_count)
+
+  pieces = cut(items, queue, cells)
+  assigned = lanes.assign(pieces.spans, cells.size, lane_count)
+  segments = segments_of(items, pieces, assigned, cells)
+  list_hidden(pieces, assigned, edit cells)
+  row = Row { cells, segments }
+  proof row_keeps_the_rules(row, items, pieces, assigned, lane_count)
+  row
+}
+
+// An item that's only on hidden days in this row has no piece, and so takes no lane.
+fn cut(items: [Item], queue: [Int], cells: [Cell]) -> Pieces {
+  proved require is_queue(queue, items) and has_all(queue, items, cells) and are_in_order(cells)
+
+  claim result.match_items(items, cells) and has_all(result.owners, items, cells)
+
+  var pieces = Pieces { owners: [], spans: [] }
+  for at, index in queue {
+    invariant pieces.match_items(items, cells)
+    invariant every owner in pieces.owners { queue[..at].has(owner) }
+    invariant every done in queue[..at] {
+      every cell in cells {
+        if items[done].covers(cell.number) { pieces.owners.has(done) }
+      }
     }
+
+    span = span_of(items[index], cells) else continue
+    pieces.owners.push(index)
+    pieces.spans.push(span)
   }
+
+  pieces
+}
+
+fn segments_of(items: [Item], pieces: Pieces, assigned: [Int?], cells: [Cell]) -> List<Segment> {
+  proved require pieces.match_items(items, cells) and assigned.size == pieces.spans.size
+
+  claim are_drawn(result, items, pieces, assigned, cells, assigned.size)
 
   var segments = List<Segment>()
-  for at, assigned in lanes.assign(spans, cells.size, lane_count) {
-    invariant are_same_cells(cells, old cells)
+  for at, span in pieces.spans {
+    invariant are_drawn(segments, items, pieces, assigned, cells, at)
 
-    index = owners[at]
-    span = spans[at]
-    if assigned is some(lane) {
-      segments.push(segment(items[index], index, lane, cells[span.start], cells[span.end - 1]))
-    } else {
-      for edit cell in cells[span.start..span.end] { cell.hidden.push(index) }
-    }
+    lane = assigned[at] else continue
+    index = pieces.owners[at]
+    first = cells[span.start]
+    last = cells[span.end - 1]
+    segments.push(Segment {
+      item: index,
+      lane,
+      first: first.number,
+      last: last.number,
+      column: first.column,
+      width: last.column - first.column + 1,
+      continues_before: items[index].first < first.number,
+      continues_after: items[index].last > last.number,
+    })
   }
 
-  Row { cells, segments }
+  segments
+}
+
+// Adds the owner of each piece that got no lane to the cells that the piece covers.
+fn list_hidden(pieces: Pieces, assigned: [Int?], edit cells: [Cell]) {
+  proved require pieces.fit(cells.size) and assigned.size == pieces.spans.size
+  proved require every cell in cells { cell.hidden.is_empty() }
+
+  claim are_same_cells(cells, old cells)
+  claim every place, cell in cells {
+    cell.hidden == hidden_at(pieces, assigned, place, assigned.size)
+  }
+
+  for at, span in pieces.spans {
+    invariant are_same_cells(cells, old cells)
+    invariant every place, cell in cells { cell.hidden == hidden_at(pieces, assigned, place, at) }
+
+    if assigned[at] is not none { continue }
+    for place in span.start..span.end { cells[place].hidden.push(pieces.owners[at]) }
+  }
 }
 
 // The positions in cells of those that the item covers, or none if it covers none of them.
 fn span_of(item: Item, cells: [Cell]) -> Span? {
+  proved require are_in_order(cells)
+
+  claim if result is some(span) { span.end <= cells.size }
+  claim every place, cell in cells {
+    item.covers(cell.number) == (result is some(span) and span.holds(place))
+  }
+
   start = cells.partition_point(cell => cell.number < item.first)
   end = cells.partition_point(cell => cell.number <= item.last)
   if start < end { Span { start, end } } else { none }
-}
-
-fn segment(item: Item, index: Int, lane: Int, first: Cell, last: Cell) -> Segment {
-  Segment {
-    item: index,
-    lane,
-    first: first.number,
-    last: last.number,
-    column: first.column,
-    width: last.column - first.column + 1,
-    continues_before: item.first < first.number,
-    continues_after: item.last > last.number,
-  }
-}
-
-// Whether two lists of cells differ only in what they hide.
-spec fn are_same_cells(a: [Cell], b: [Cell]) -> Bool {
-  a.size == b.size and every at in 0..a.size {
-    a[at].number == b[at].number and a[at].column == b[at].column
-  }
 }

@@ -11,23 +11,7 @@ pub data Span { start: Size, end: Size } where start < end
 pub fn assign(spans: [Span], width: Size, lane_count: Int) -> List<Int?> {
   require lane_count >= 1, every span in spans { span.end <= width }
 
-  claim result.size == spans.size
-  claim are_below(result, lane_count) and never_collide(spans, result)
-
-  // A hidden span leaves the last lane empty.
-  claim every i in 0..spans.size {
-    every j in 0..spans.size {
-      if result[i] is none and result[j] == lane_count - 1 { not spans[i].meets(spans[j]) }
-    }
-  }
-
-  // A span is only hidden if it meets another one that's hidden.
-  claim every i in 0..spans.size {
-    if result[i] is none { has_rival(spans, result, i) }
-  }
-
-  // A span only passes over a lane that an earlier span has taken from it.
-  claim keeps_turns(spans, result, lane_count - 1)
+  claim are_fair(spans, result, lane_count)
 
   last_lane = lane_count - 1
   var lanes = List<Int?>.filled(spans.size, none)
@@ -125,6 +109,24 @@ fn demand_of(spans: [Span], width: Size, lanes: [Int?]) -> List<Int> {
 pub spec fn Span.holds(self, at: Int) -> Bool { @start <= at < @end }
 
 pub spec fn Span.meets(self, other: Span) -> Bool { @start < other.end and other.start < @end }
+
+pub spec fn are_fair(spans: [Span], lanes: [Int?], lane_count: Int) -> Bool {
+  never_collide(spans, lanes)
+    and are_below(lanes, lane_count)
+    and keeps_turns(spans, lanes, lane_count - 1)
+    and every i in 0..spans.size {
+      if lanes[i] is none {
+        has_rival(spans, lanes, i) and has_room_for_count(spans, lanes, i, lane_count - 1)
+      }
+    }
+}
+
+// Whether the last lane is empty all along span i.
+pub spec fn has_room_for_count(spans: [Span], lanes: [Int?], i: Int, last_lane: Int) -> Bool {
+  lanes.size == spans.size and 0 <= i < spans.size and every j in 0..spans.size {
+    if lanes[j] is some(lane) and lane == last_lane { not spans[i].meets(spans[j]) }
+  }
+}
 
 pub spec fn are_below(lanes: [Int?], limit: Int) -> Bool {
   every each in lanes {

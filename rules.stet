@@ -48,3 +48,128 @@ pub spec fn are_cells_of(cells: [Cell], grid: Grid, row: Int) -> Bool {
       }
     }
 }
+
+pub spec fn Segment.is_over(self, cell: Cell) -> Bool { @column <= cell.column < @column + @width }
+
+// Whether the bar begins and ends on cells of the row, and is over just those that its item covers.
+pub spec fn follows_item(bar: Segment, item: Item, cells: [Cell]) -> Bool {
+  bar.width >= 1
+    and (any cell in cells { cell.number == bar.first and cell.column == bar.column })
+    and (any cell in cells {
+      cell.number == bar.last and cell.column == bar.column + bar.width - 1
+    })
+    and every cell in cells { bar.is_over(cell) == item.covers(cell.number) }
+}
+
+// Rule 1. An item has at most one segment in a row, and so one lane.
+pub spec fn bars_are_whole(row: Row, items: [Item]) -> Bool {
+  (every bar in row.segments {
+    0 <= bar.item < items.size and follows_item(bar, items[bar.item], row.cells)
+  })
+    and every i in 0..row.segments.size {
+      every j in 0..i { row.segments[j].item != row.segments[i].item }
+    }
+}
+
+pub spec fn Segment.is_apart_from(self, other: Segment) -> Bool {
+  @lane != other.lane or @column + @width <= other.column or other.column + other.width <= @column
+}
+
+// Rule 2, for bars.
+pub spec fn bars_are_apart(row: Row, lane_count: Int) -> Bool {
+  every i, bar in row.segments {
+    0 <= bar.lane < lane_count and every j in 0..i { bar.is_apart_from(row.segments[j]) }
+  }
+}
+
+// Rule 2, for counts.
+pub spec fn counts_have_room(row: Row, lane_count: Int) -> Bool {
+  every cell in row.cells {
+    every bar in row.segments {
+      if cell.hidden.size > 0 and bar.is_over(cell) { bar.lane != lane_count - 1 }
+    }
+  }
+}
+
+// Rule 3, item by item.
+pub spec fn each_item_appears_once(row: Row, items: [Item]) -> Bool {
+  every cell in row.cells {
+    every index, item in items {
+      row.segments.count(bar => bar.item == index and bar.is_over(cell))
+          + cell.hidden.count_of(index)
+        == Int(item.covers(cell.number))
+    }
+  }
+}
+
+// Rule 3, as a reader would check it.
+pub spec fn totals_match(row: Row, items: [Item]) -> Bool {
+  every cell in row.cells {
+    row.segments.count(bar => bar.is_over(cell)) + cell.hidden.size
+      == items.count(item => item.covers(cell.number))
+  }
+}
+
+// Rule 4.
+pub spec fn counts_are_real(row: Row, items: [Item]) -> Bool {
+  every cell in row.cells {
+    every index in cell.hidden {
+      0 <= index < items.size
+        and items[index].covers(cell.number)
+        and every bar in row.segments { bar.item != index }
+    }
+  }
+}
+
+// Rule 6.
+pub spec fn marks_are_right(row: Row, items: [Item]) -> Bool {
+  every bar in row.segments {
+    0 <= bar.item < items.size
+      and bar.continues_before == (items[bar.item].first < bar.first)
+      and bar.continues_after == (bar.last < items[bar.item].last)
+  }
+}
+
+pub spec fn Item.outranks(self, other: Item) -> Bool {
+  length = @last - @first
+  other_length = other.last - other.first
+  length > other_length or (length == other_length and @priority > other.priority)
+}
+
+// Whether a bar that the item doesn't outrank has this lane, over one of the item's cells.
+pub spec fn is_kept_from(lane: Int, item: Item, row: Row, items: [Item]) -> Bool {
+  any bar in row.segments {
+    bar.lane == lane
+      and 0 <= bar.item < items.size
+      and not item.outranks(items[bar.item])
+      and any cell in row.cells { bar.is_over(cell) and item.covers(cell.number) }
+  }
+}
+
+// Rule 5, for bars.
+pub spec fn bars_are_as_high_as_they_can_be(row: Row, items: [Item]) -> Bool {
+  every bar in row.segments {
+    0 <= bar.item < items.size
+      and every lane in 0..bar.lane { is_kept_from(lane, items[bar.item], row, items) }
+  }
+}
+
+// Rule 5, for hidden items. Each was kept from the other lanes, and had a rival for the last.
+pub spec fn hidden_items_had_no_room(row: Row, items: [Item], lane_count: Int) -> Bool {
+  every cell in row.cells {
+    every index in cell.hidden {
+      0 <= index < items.size
+        and (every lane in 0..lane_count - 1 { is_kept_from(lane, items[index], row, items) })
+        and any crowded in row.cells { crowded.hidden.has(index) and crowded.hidden.size >= 2 }
+    }
+  }
+}
+
+pub spec fn Row.keeps_the_rules(self, items: [Item], lane_count: Int) -> Bool {
+  bars_are_whole(self, items)
+    and bars_are_apart(self, lane_count)
+    and counts_have_room(self, lane_count)
+    and counts_are_real(self, items)
+    and bars_are_as_high_as_they_can_be(self, items)
+    and marks_are_right(self, items)
+}

@@ -4,7 +4,7 @@ pub module
 
 import ./lanes { Span }
 
-part cells, bars, rules
+part cells, bars, rules, proofs/steps, proofs/rows
 
 // Something that covers the cells from first to last, both included. It may begin before the grid
 // or end after it. The layout refers to an item by its index in the list that it was given.
@@ -100,6 +100,20 @@ pub fn lay_out(items: [Item], grid: Grid) -> Layout fails Problem {
     every at, row in result.rows { are_cells_of(row.cells, grid, at) }
   }
 
+  claim if succeeds {
+    every row in result.rows { row.keeps_the_rules(items, grid.lanes) }
+  }
+
+  tested claim if succeeds {
+    every row in result.rows {
+      each_item_appears_once(row, items) and totals_match(row, items)
+    }
+  }
+
+  tested claim if succeeds {
+    every row in result.rows { hidden_items_had_no_room(row, items, grid.lanes) }
+  }
+
   check_grid(grid)
   if items.find_where(item => item.last < item.first) is some(index) {
     fail :ends_before_start(index)
@@ -108,6 +122,7 @@ pub fn lay_out(items: [Item], grid: Grid) -> Layout fails Problem {
   hidden = HiddenDays { columns: Set.of(grid.hidden_columns), cells: Set.of(grid.hidden_cells) }
   var rows = List<Row>()
   for row, queue in queues_by_row(items, grid) {
+    invariant every done in rows { done.keeps_the_rules(items, grid.lanes) }
     invariant rows.size == row and every at, done in rows { are_cells_of(done.cells, grid, at) }
 
     rows.push(lay_out_row(items, queue, shown_cells(grid, hidden, row), grid.lanes))
