@@ -169,6 +169,8 @@ pub spec fn Row.keeps_the_rules(self, items: [Item], lane_count: Int) -> Bool {
   bars_are_whole(self, items)
     and bars_are_apart(self, lane_count)
     and counts_have_room(self, lane_count)
+    and each_item_appears_once(self, items)
+    and totals_match(self, items)
     and counts_are_real(self, items)
     and bars_are_as_high_as_they_can_be(self, items)
     and marks_are_right(self, items)

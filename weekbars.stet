@@ -4,7 +4,7 @@ pub module
 
 import ./lanes { Span }
 
-part cells, bars, rules, proofs/steps, proofs/rows
+part cells, bars, rules, proofs/steps, proofs/rows, proofs/counting
 
 // Something that covers the cells from first to last, both included. It may begin before the grid
 // or end after it. The layout refers to an item by its index in the list that it was given.
@@ -102,12 +102,6 @@ pub fn lay_out(items: [Item], grid: Grid) -> Layout fails Problem {
 
   claim if succeeds {
     every row in result.rows { row.keeps_the_rules(items, grid.lanes) }
-  }
-
-  tested claim if succeeds {
-    every row in result.rows {
-      each_item_appears_once(row, items) and totals_match(row, items)
-    }
   }
 
   tested claim if succeeds {

@@ -30,5 +30,16 @@ proof fn row_keeps_the_rules(
   prove counts_are_real(row, items)
   prove bars_are_apart(row, lane_count)
   prove counts_have_room(row, lane_count)
+  prove every place, cell in row.cells {
+    every index, item in items {
+      row.segments.count(bar => bar.item == index and bar.is_over(cell))
+          + cell.hidden.count_of(index)
+        == Int(item.covers(cell.number))
+    }
+  } by {
+    item_appears_once(row, items, pieces, assigned, place, index)
+  }
+
+  cells_add_up(row, items)
   prove bars_are_as_high_as_they_can_be(row, items)
 }

@@ -1,0 +1,97 @@
+// Shows that each cell's bars and hidden items add up to the items that cover it.
+
+part of weekbars
+
+proof fn hidden_at_most_once(
+  pieces: Pieces,
+  assigned: [Int?],
+  items: [Item],
+  place: Int,
+  n: Int,
+  index: Int,
+) {
+  require is_queue(pieces.owners, items)
+
+  claim hidden_at(pieces, assigned, place, n).count_of(index) <= 1
+
+  if n > 0 {
+    hidden_at_most_once(pieces, assigned, items, place, n - 1, index)
+  }
+}
+
+proof fn drawn_at_most_once(bars: [Segment], cell: Cell, index: Int) {
+  require every i in 0..bars.size {
+    every j in 0..i { bars[j].item != bars[i].item }
+  }
+
+  claim bars.count(bar => bar.item == index and bar.is_over(cell))
+    == Int(any bar in bars { bar.item == index and bar.is_over(cell) })
+
+  if bars.size > 0 { drawn_at_most_once(bars[..bars.size - 1], cell, index) }
+}
+
+proof fn item_appears_once(
+  row: Row,
+  items: [Item],
+  pieces: Pieces,
+  assigned: [Int?],
+  place: Int,
+  index: Int,
+) {
+  require is_made_from(row, items, pieces, assigned)
+  require 0 <= place < row.cells.size and 0 <= index < items.size
+
+  spec cell = row.cells[place]
+
+  claim row.segments.count(bar => bar.item == index and bar.is_over(cell))
+      + cell.hidden.count_of(index)
+    == Int(items[index].covers(cell.number))
+
+  drawn_at_most_once(row.segments, cell, index)
+  hidden_at_most_once(pieces, assigned, items, place, assigned.size, index)
+  prove cell.hidden.count_of(index) == Int(cell.hidden.has(index))
+  prove Int(any bar in row.segments { bar.item == index and bar.is_over(cell) })
+      + Int(cell.hidden.has(index))
+    == Int(items[index].covers(cell.number))
+}
+
+// Adds up the first n items, one at a time.
+proof fn first_items_add_up(bars: [Segment], cell: Cell, items: [Item], n: Int) {
+  require 0 <= n <= items.size
+  require (every bar in bars { bar.item >= 0 }) and every index in cell.hidden { index >= 0 }
+  require every index, item in items {
+    bars.count(bar => bar.item == index and bar.is_over(cell)) + cell.hidden.count_of(index)
+      == Int(item.covers(cell.number))
+  }
+
+  claim bars.count(bar => bar.item < n and bar.is_over(cell))
+      + cell.hidden.count(index => index < n)
+    == items[..n].count(item => item.covers(cell.number))
+
+  if n > 0 {
+    first_items_add_up(bars, cell, items, n - 1)
+    prove bars.count(bar => bar.item < n and bar.is_over(cell))
+      == bars.count(bar => bar.item < n - 1 and bar.is_over(cell))
+        + bars.count(bar => bar.item == n - 1 and bar.is_over(cell))
+    prove cell.hidden.count(index => index < n)
+      == cell.hidden.count(index => index < n - 1) + cell.hidden.count_of(n - 1)
+  }
+}
+
+proof fn cells_add_up(row: Row, items: [Item]) {
+  require bars_are_whole(row, items)
+    and counts_are_real(row, items)
+    and each_item_appears_once(row, items)
+
+  claim totals_match(row, items)
+
+  prove every cell in row.cells {
+    row.segments.count(bar => bar.is_over(cell)) + cell.hidden.size
+      == items.count(item => item.covers(cell.number))
+  } by {
+    first_items_add_up(row.segments, cell, items, items.size)
+    prove row.segments.count(bar => bar.is_over(cell))
+      == row.segments.count(bar => bar.item < items.size and bar.is_over(cell))
+    prove cell.hidden.size == cell.hidden.count(index => index < items.size)
+  }
+}
