@@ -154,14 +154,22 @@ pub spec fn bars_are_as_high_as_they_can_be(row: Row, items: [Item]) -> Bool {
   }
 }
 
-// Rule 5, for hidden items. Each was kept from the other lanes, and had a rival for the last.
+// Whether the item is hidden along with another one, in some cell of the row.
+pub spec fn is_crowded_out(index: Int, row: Row) -> Bool {
+  any cell in row.cells { cell.hidden.has(index) and cell.hidden.size >= 2 }
+}
+
+// Whether the item had a rival for the last lane, and was kept from all the others.
+pub spec fn had_no_room(index: Int, row: Row, items: [Item], lane_count: Int) -> Bool {
+  0 <= index < items.size
+    and is_crowded_out(index, row)
+    and every lane in 0..lane_count - 1 { is_kept_from(lane, items[index], row, items) }
+}
+
+// Rule 5, for hidden items.
 pub spec fn hidden_items_had_no_room(row: Row, items: [Item], lane_count: Int) -> Bool {
   every cell in row.cells {
-    every index in cell.hidden {
-      0 <= index < items.size
-        and (every lane in 0..lane_count - 1 { is_kept_from(lane, items[index], row, items) })
-        and any crowded in row.cells { crowded.hidden.has(index) and crowded.hidden.size >= 2 }
-    }
+    every index in cell.hidden { had_no_room(index, row, items, lane_count) }
   }
 }
 
@@ -173,5 +181,6 @@ pub spec fn Row.keeps_the_rules(self, items: [Item], lane_count: Int) -> Bool {
     and totals_match(self, items)
     and counts_are_real(self, items)
     and bars_are_as_high_as_they_can_be(self, items)
+    and hidden_items_had_no_room(self, items, lane_count)
     and marks_are_right(self, items)
 }

@@ -104,10 +104,6 @@ pub fn lay_out(items: [Item], grid: Grid) -> Layout fails Problem {
     every row in result.rows { row.keeps_the_rules(items, grid.lanes) }
   }
 
-  tested claim if succeeds {
-    every row in result.rows { hidden_items_had_no_room(row, items, grid.lanes) }
-  }
-
   check_grid(grid)
   if items.find_where(item => item.last < item.first) is some(index) {
     fail :ends_before_start(index)

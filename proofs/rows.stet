@@ -42,4 +42,56 @@ proof fn row_keeps_the_rules(
 
   cells_add_up(row, items)
   prove bars_are_as_high_as_they_can_be(row, items)
+  prove every at in 0..assigned.size {
+    if assigned[at] is none { had_no_room(pieces.owners[at], row, items, lane_count) }
+  } by {
+    piece_had_no_room(row, items, pieces, assigned, lane_count, at)
+  }
+
+  prove hidden_items_had_no_room(row, items, lane_count)
+}
+
+proof fn piece_had_no_room(
+  row: Row,
+  items: [Item],
+  pieces: Pieces,
+  assigned: [Int?],
+  lane_count: Int,
+  at: Int,
+) {
+  require is_made_from(row, items, pieces, assigned)
+    and lanes.are_fair(pieces.spans, assigned, lane_count)
+  require 0 <= at < assigned.size and assigned[at] is none
+
+  claim had_no_room(pieces.owners[at], row, items, lane_count)
+
+  spec spans = pieces.spans
+  prove every lane in 0..lane_count - 1 {
+    is_kept_from(lane, items[pieces.owners[at]], row, items)
+  } by {
+    prove lanes.is_blocked(spans, assigned, at, lane)
+    prove every earlier in 0..at {
+      if assigned[earlier] is some(held) and held == lane and spans[at].meets(spans[earlier]) {
+        is_kept_from(lane, items[pieces.owners[at]], row, items)
+      }
+    } by {
+      spec place = max(spans[at].start, spans[earlier].start)
+      prove items[pieces.owners[at]].covers(row.cells[place].number)
+      prove any bar in row.segments {
+        draws(bar, earlier, items, pieces, assigned, row.cells) and bar.is_over(row.cells[place])
+      }
+    }
+  }
+
+  prove every rival in 0..assigned.size {
+    if rival != at and assigned[rival] is none and spans[at].meets(spans[rival]) {
+      is_crowded_out(pieces.owners[at], row)
+    }
+  } by {
+    spec place = max(spans[at].start, spans[rival].start)
+    prove hides(pieces, assigned, at, place) and hides(pieces, assigned, rival, place)
+    prove row.cells[place].hidden.has(pieces.owners[at])
+      and row.cells[place].hidden.has(pieces.owners[rival])
+    prove row.cells[place].hidden.size >= 2
+  }
 }
