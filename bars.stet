@@ -90,6 +90,7 @@ fn cut(items: [Item], queue: [Int], cells: [Cell]) -> Pieces {
 
 fn segments_of(items: [Item], pieces: Pieces, assigned: [Int?], cells: [Cell]) -> List<Segment> {
   proved require pieces.match_items(items, cells) and assigned.size == pieces.spans.size
+  proved require are_in_order(cells)
 
   claim are_drawn(result, items, pieces, assigned, cells, assigned.size)
 

@@ -5,10 +5,14 @@ part of weekbars
 // A Grid's lists of hidden days, in a form that's quick to search.
 data HiddenDays { columns: Set<Int>, cells: Set<Int> }
 
-fn row_count(grid: Grid) -> Int { grid.cell_count.ceil_div(grid.cells_per_row) }
+fn row_count(grid: Grid) -> Int {
+  proved require grid.is_valid()
+
+  grid.cell_count.ceil_div(grid.cells_per_row)
+}
 
 fn shown_cells(grid: Grid, hidden: HiddenDays, row: Int) -> List<Cell> {
-  proved require grid.is_valid() and row >= 0
+  proved require grid.is_valid() and 0 <= row < row_count(grid)
   proved require every place: Int { hidden.columns.has(place) == grid.hidden_columns.has(place) }
   proved require every number: Int { hidden.cells.has(number) == grid.hidden_cells.has(number) }
 

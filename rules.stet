@@ -26,11 +26,12 @@ pub spec fn Grid.column_of(self, place: Int) -> Int {
   range_list(0, place).count(earlier => not @hidden_columns.has(earlier))
 }
 
-// Whether each cell has a higher number and a later column than those before it.
+// Whether each cell has a higher number and a later column than those before it, and all of them
+// could be in a grid.
 pub spec fn are_in_order(cells: [Cell]) -> Bool {
-  every i in 0..cells.size {
-    every j in 0..i {
-      cells[j].number < cells[i].number and cells[j].column < cells[i].column
+  every i, cell in cells {
+    0 <= cell.column <= cell.number < Int.max_value() and every j in 0..i {
+      cells[j].number < cell.number and cells[j].column < cell.column
     }
   }
 }

@@ -2,6 +2,8 @@
 
 pub module
 
+must not panic
+
 import ./lanes { Span }
 
 part cells, bars, rules, proofs/steps, proofs/rows, proofs/counting
@@ -89,6 +91,7 @@ Problem is Shown {
 // Cuts the items at the ends of rows, and gives lanes to the longest first. An item that gets no
 // lane in a row is listed as hidden in each cell that it covers there.
 pub fn lay_out(items: [Item], grid: Grid) -> Layout fails Problem {
+  claim terminates
   claim succeeds == (grid.is_valid() and every item in items { item.first <= item.last })
 
   // The rows hold each cell that isn't a hidden day, once and in order.
