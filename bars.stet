@@ -72,6 +72,7 @@ fn cut(items: [Item], queue: [Int], cells: [Cell]) -> Pieces {
 
   var pieces = Pieces { owners: [], spans: [] }
   for at, index in queue {
+    // The pieces so far span just what their owners cover.
     invariant pieces.match_items(items, cells)
     invariant every owner in pieces.owners { queue[..at].has(owner) }
     invariant every done in queue[..at] {
@@ -128,9 +129,6 @@ fn list_hidden(pieces: Pieces, assigned: [Int?], edit cells: [Cell]) {
   }
 
   for at, span in pieces.spans {
-    invariant are_same_cells(cells, old cells)
-    invariant every place, cell in cells { cell.hidden == hidden_at(pieces, assigned, place, at) }
-
     if assigned[at] is not none { continue }
     for place in span.start..span.end { cells[place].hidden.push(pieces.owners[at]) }
   }

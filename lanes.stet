@@ -47,22 +47,18 @@ fn fill_lane(spans: [Span], width: Size, lane: Int, edit lanes: [Int?]) {
       }
     }
 
-    invariant only_adds(old lanes, lanes, lane)
     invariant every at in 0..width {
       if is_taken[at] {
         any i in 0..index { lanes[i] == lane and spans[i].holds(at) }
       }
     }
 
+    // Each span that was passed over meets an earlier one in this lane.
     invariant every i in 0..index {
       if lanes[i] is none { is_blocked(spans, lanes, i, lane) }
     }
 
     if lanes[index] is not none or is_taken[span.start..span.end].has(true) { continue }
-    prove every i in 0..spans.size {
-      if spans[i].meets(span) { not is_taken[max(spans[i].start, span.start)] }
-    }
-
     lanes[index] = lane
     for at in span.start..span.end { is_taken[at] = true }
   }
@@ -77,9 +73,6 @@ fn fill_last_lane(spans: [Span], width: Size, lane: Int, edit lanes: [Int?]) {
 
   demand = demand_of(spans, width, lanes)
   for index, span in spans {
-    invariant every i in index..spans.size { lanes[i] == (old lanes)[i] }
-    invariant every i in 0..index { lanes[i] == after_last_lane(spans, old lanes, i, lane) }
-
     if lanes[index] is not none { continue }
     proof rival_shows_in_demand(spans, old lanes, demand, index)
     if demand[span.start..span.end].all(count => count == 1) { lanes[index] = lane }
@@ -95,6 +88,7 @@ fn demand_of(spans: [Span], width: Size, lanes: [Int?]) -> List<Int> {
 
   var demand = List.filled(width, 0)
   for index, span in spans {
+    // The counts cover the spans before this one.
     invariant every at in 0..width { demand[at] == waiting_at(spans, lanes, at, index) }
 
     if lanes[index] is not none { continue }

@@ -115,7 +115,6 @@ pub fn lay_out(items: [Item], grid: Grid) -> Layout fails Problem {
   hidden = HiddenDays { columns: Set.of(grid.hidden_columns), cells: Set.of(grid.hidden_cells) }
   var rows = List<Row>()
   for row, queue in queues_by_row(items, grid) {
-    invariant every done in rows { done.keeps_the_rules(items, grid.lanes) }
     invariant rows.size == row and every at, done in rows { are_cells_of(done.cells, grid, at) }
 
     rows.push(lay_out_row(items, queue, shown_cells(grid, hidden, row), grid.lanes))

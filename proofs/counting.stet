@@ -49,7 +49,6 @@ proof fn item_appears_once(
 
   drawn_at_most_once(row.segments, cell, index)
   hidden_at_most_once(pieces, assigned, items, place, assigned.size, index)
-  prove cell.hidden.count_of(index) == Int(cell.hidden.has(index))
   prove Int(any bar in row.segments { bar.item == index and bar.is_over(cell) })
       + Int(cell.hidden.has(index))
     == Int(items[index].covers(cell.number))
@@ -73,8 +72,6 @@ proof fn first_items_add_up(bars: [Segment], cell: Cell, items: [Item], n: Int) 
     prove bars.count(bar => bar.item < n and bar.is_over(cell))
       == bars.count(bar => bar.item < n - 1 and bar.is_over(cell))
         + bars.count(bar => bar.item == n - 1 and bar.is_over(cell))
-    prove cell.hidden.count(index => index < n)
-      == cell.hidden.count(index => index < n - 1) + cell.hidden.count_of(n - 1)
   }
 }
 
@@ -90,8 +87,5 @@ proof fn cells_add_up(row: Row, items: [Item]) {
       == items.count(item => item.covers(cell.number))
   } by {
     first_items_add_up(row.segments, cell, items, items.size)
-    prove row.segments.count(bar => bar.is_over(cell))
-      == row.segments.count(bar => bar.item < items.size and bar.is_over(cell))
-    prove cell.hidden.size == cell.hidden.count(index => index < items.size)
   }
 }

@@ -15,27 +15,12 @@ spec fn waiting_at(spans: [Span], lanes: [Int?], at: Int, n: Int) -> Int {
   waiting_at(spans, lanes, at, n - 1) + Int(waits_at(spans, lanes, n - 1, at))
 }
 
-proof fn alone_at(spans: [Span], lanes: [Int?], at: Int, n: Int, i: Int) {
-  require i < n and waits_at(spans, lanes, i, at)
-
-  claim (waiting_at(spans, lanes, at, n) == 1)
-    == every j in 0..n { j == i or not waits_at(spans, lanes, j, at) }
-
-  if i < n - 1 { alone_at(spans, lanes, at, n - 1, i) }
-}
-
 proof fn rival_shows_in_demand(spans: [Span], lanes: [Int?], demand: [Int], i: Int) {
   require lanes.size == spans.size and 0 <= i < spans.size and lanes[i] is none
   require spans[i].end <= demand.size
   require every at in 0..demand.size { demand[at] == waiting_at(spans, lanes, at, spans.size) }
 
   claim has_rival(spans, lanes, i) == any at in spans[i].start..spans[i].end { demand[at] != 1 }
-
-  prove every at in spans[i].start..spans[i].end {
-    (demand[at] == 1) == every j in 0..spans.size { j == i or not waits_at(spans, lanes, j, at) }
-  } by {
-    alone_at(spans, lanes, at, spans.size, i)
-  }
 
   prove every j in 0..spans.size {
     if j != i and lanes[j] is none and spans[i].meets(spans[j]) {

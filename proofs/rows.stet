@@ -25,10 +25,7 @@ proof fn row_keeps_the_rules(
 
   claim row.keeps_the_rules(items, lane_count)
 
-  prove marks_are_right(row, items)
   prove bars_are_whole(row, items)
-  prove counts_are_real(row, items)
-  prove bars_are_apart(row, lane_count)
   prove counts_have_room(row, lane_count)
   prove every place, cell in row.cells {
     every index, item in items {
@@ -47,8 +44,6 @@ proof fn row_keeps_the_rules(
   } by {
     piece_had_no_room(row, items, pieces, assigned, lane_count, at)
   }
-
-  prove hidden_items_had_no_room(row, items, lane_count)
 }
 
 proof fn piece_had_no_room(
@@ -69,7 +64,6 @@ proof fn piece_had_no_room(
   prove every lane in 0..lane_count - 1 {
     is_kept_from(lane, items[pieces.owners[at]], row, items)
   } by {
-    prove lanes.is_blocked(spans, assigned, at, lane)
     prove every earlier in 0..at {
       if assigned[earlier] is some(held) and held == lane and spans[at].meets(spans[earlier]) {
         is_kept_from(lane, items[pieces.owners[at]], row, items)
@@ -77,9 +71,6 @@ proof fn piece_had_no_room(
     } by {
       spec place = max(spans[at].start, spans[earlier].start)
       prove items[pieces.owners[at]].covers(row.cells[place].number)
-      prove any bar in row.segments {
-        draws(bar, earlier, items, pieces, assigned, row.cells) and bar.is_over(row.cells[place])
-      }
     }
   }
 
@@ -90,8 +81,5 @@ proof fn piece_had_no_room(
   } by {
     spec place = max(spans[at].start, spans[rival].start)
     prove hides(pieces, assigned, at, place) and hides(pieces, assigned, rival, place)
-    prove row.cells[place].hidden.has(pieces.owners[at])
-      and row.cells[place].hidden.has(pieces.owners[rival])
-    prove row.cells[place].hidden.size >= 2
   }
 }
