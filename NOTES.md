@@ -19,3 +19,8 @@
 5. Long bars come first: no bar is pushed down or out by a shorter one, except that the last lane
    goes to a count when two bars want it.
 6. A bar is marked as continuing exactly where its item goes on beyond it.
+
+## Other rules
+- Each row gives out its lanes afresh, so an item may change lanes, or be hidden, in its next row.
+- A row whose days are all hidden is still returned, with no cells, so rows keep their numbers.
+- A hidden cell that's outside the grid is ignored, and so is a hidden day that's listed twice.

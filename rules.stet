@@ -1,5 +1,5 @@
 // The terms in which lay_out's claims are written. They're never compiled, and call none of the
-// code that they judge.
+// code that they judge. The rules are numbered as in NOTES.md.
 
 part of weekbars
 
