@@ -84,4 +84,5 @@ These hold for every input. They're the claims on `lay_out`, in the terms of [ru
 ## What's only tested
 Ties of both length and priority, the order of `segments` and of `hidden`, `column_count`, and which
 `Problem` a bad input gets. The tests also compare whole layouts with a slow model, on random
-calendars and on every three items over a small grid.
+calendars, with extreme cells and priorities, with no limit on lanes, and on every three items over a
+small grid.

@@ -5,10 +5,17 @@ import weekbars { Cell, Grid, Item, Layout, Row, Segment, lay_out }
 
 fn covers(item: Item, number: Int) -> Bool { item.first <= number <= item.last }
 
-fn goes_before(a: Item, b: Item) -> Bool {
-  if a.last - a.first != b.last - b.first { return a.last - a.first > b.last - b.first }
+// The longest item has 2^64 cells.
+fn length(item: Item) -> i128 { i128(item.last) - item.first + 1 }
+
+// It settles every tie itself, since the package relies on std's sort to be stable.
+fn goes_before(items: [Item], index: Int, other: Int) -> Bool {
+  a = items[index]
+  b = items[other]
+  if length(a) != length(b) { return length(a) > length(b) }
   if a.priority != b.priority { return a.priority > b.priority }
-  a.first < b.first
+  if a.first != b.first { return a.first < b.first }
+  index < other
 }
 
 fn is_over(bar: Segment, cell: Cell) -> Bool { bar.first <= cell.number <= bar.last }
@@ -51,7 +58,7 @@ fn model_row(items: [Item], order: [Int], take cells: List<Cell>, lanes: Int) ->
 
 fn model(items: [Item], grid: Grid) -> Layout {
   var order = List.filled_by(items.size, index => index)
-  order.sort_with((a, b) => goes_before(items[a], items[b]))
+  order.sort_with((a, b) => goes_before(items, a, b))
 
   places = List.filled_by(grid.cells_per_row, place => place)
   columns = places.filter(place => not grid.hidden_columns.has(place))
@@ -77,21 +84,61 @@ fn random_item(edit rng: random.Rng, cell_count: Int) -> Item {
   Item { first, last: first + extra, priority: rng.below(3) - 1 }
 }
 
+fn random_grid(edit rng: random.Rng) -> Grid {
+  cells_per_row = 1 + rng.below(10)
+  Grid {
+    cell_count: rng.below(43),
+    cells_per_row,
+    lanes: 1 + rng.below(5),
+    hidden_columns: List.filled_by(rng.below(3), _ => rng.below(cells_per_row)),
+    hidden_cells: List.filled_by(rng.below(6), _ => rng.below(45) - 1),
+  }
+}
+
 test "random calendars agree with the model" (seed: u32) {
   var rng = random.new(seed)
   for _ in 0..10 {
-    cell_count = rng.below(43)
-    cells_per_row = 1 + rng.below(10)
-    grid = Grid {
-      cell_count,
-      cells_per_row,
-      lanes: 1 + rng.below(5),
-      hidden_columns: List.filled_by(rng.below(3), _ => rng.below(cells_per_row)),
-      hidden_cells: List.filled_by(rng.below(6), _ => rng.below(45) - 1),
-    }
-
-    items = List.filled_by(rng.below(50), _ => random_item(edit rng, cell_count))
+    grid = random_grid(edit rng)
+    items = List.filled_by(rng.below(50), _ => random_item(edit rng, grid.cell_count))
     expect lay_out(items, grid) == model(items, grid)
+  }
+}
+
+// A number that's at or beside a place where a narrower type would wrap, or a float would round.
+// There are few of them, so that lengths and priorities often tie or differ by one.
+fn extreme(edit rng: random.Rng) -> Int {
+  landmarks = [0, 1 << 31, 1 << 32, 1 << 53, 1 << 62, Int.max_value() - 1]
+  number = landmarks[rng.below(landmarks.size)] + (rng.below(3) - 1)
+  if rng.below(2) == 0 { number } else { -1 - number }
+}
+
+// Each end is either in the grid or extreme, so most of these items show.
+fn extreme_item(edit rng: random.Rng, cell_count: Int) -> Item {
+  near = random_item(edit rng, cell_count)
+  a = if rng.below(2) == 0 { near.first } else { extreme(edit rng) }
+  b = if rng.below(2) == 0 { near.last } else { extreme(edit rng) }
+  Item { first: min(a, b), last: max(a, b), priority: extreme(edit rng) }
+}
+
+test "extreme cells and priorities agree with the model" (seed: u32) {
+  var rng = random.new(seed)
+  for _ in 0..5 {
+    var grid = random_grid(edit rng)
+    grid.hidden_cells.push(extreme(edit rng))
+    if rng.below(3) == 0 { grid.lanes = Int.max_value() }
+    items = List.filled_by(rng.below(30), _ => extreme_item(edit rng, grid.cell_count))
+    expect lay_out(items, grid) == model(items, grid)
+  }
+}
+
+test "with lanes to spare, calendars agree with the model and hide nothing" (seed: u32) {
+  var rng = random.new(seed)
+  for lanes in [50, 1 << 32, Int.max_value()] {
+    grid = Grid { ..random_grid(edit rng), lanes }
+    items = List.filled_by(rng.below(50), _ => random_item(edit rng, grid.cell_count))
+    layout = lay_out(items, grid)
+    expect layout == model(items, grid)
+    expect layout.rows.all(row => row.cells.all(cell => cell.hidden.is_empty()))
   }
 }
 
