@@ -24,3 +24,5 @@
 - Each row gives out its lanes afresh, so an item may change lanes, or be hidden, in its next row.
 - A row whose days are all hidden is still returned, with no cells, so rows keep their numbers.
 - A hidden cell that's outside the grid is ignored, and so is a hidden day that's listed twice.
+- Input with several faults is refused for the first: the grid's fields in the order that they're
+  declared, and then the items in the order of their list.

@@ -12,6 +12,19 @@ pub spec fn Grid.is_valid(self) -> Bool {
     and every column in @hidden_columns { 0 <= column < @cells_per_row }
 }
 
+// Whether the input really has this fault, in the very column or item that it names.
+pub spec fn Problem.is_true_of(self, items: [Item], grid: Grid) -> Bool {
+  match self {
+    :negative_cell_count => grid.cell_count < 0
+    :no_cells_per_row => grid.cells_per_row < 1
+    :no_lanes => grid.lanes < 1
+    :no_such_column(column) => {
+      grid.hidden_columns.has(column) and not (0 <= column < grid.cells_per_row)
+    }
+    :ends_before_start(index) => 0 <= index < items.size and items[index].last < items[index].first
+  }
+}
+
 // Whether the cell with this number is in that row, and isn't a hidden day.
 pub spec fn Grid.shows(self, row: Int, number: Int) -> Bool {
   place = number - row * @cells_per_row

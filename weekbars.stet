@@ -93,6 +93,7 @@ Problem is Shown {
 pub fn lay_out(items: [Item], grid: Grid) -> Layout fails Problem {
   claim terminates
   claim succeeds == (grid.is_valid() and every item in items { item.first <= item.last })
+  claim if fails problem { problem.is_true_of(items, grid) }
 
   // The rows hold each cell that isn't a hidden day, once and in order.
   claim if succeeds {
@@ -125,6 +126,7 @@ pub fn lay_out(items: [Item], grid: Grid) -> Layout fails Problem {
 
 fn check_grid(grid: Grid) fails Problem {
   claim succeeds == grid.is_valid()
+  claim if fails problem { problem.is_true_of([], grid) }
 
   if grid.cell_count < 0 { fail :negative_cell_count }
   if grid.cells_per_row < 1 { fail :no_cells_per_row }
