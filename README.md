@@ -77,13 +77,15 @@ These hold for every input. They're the claims on `lay_out`, in the terms of [ru
   with at least its priority. An item is only hidden if that keeps it from every lane but the last,
   and it shares a cell with another hidden item.
 - The rows hold each cell that isn't a hidden day, once, in order and in the right column.
+- `column_count` is exactly the number of columns that aren't hidden, and every cell and every
+  segment lies inside it.
 - A call fails exactly when its input is one of those listed under Refusals. Its `Problem` is true
   of that input: the field, the hidden column or the item that it names is a bad one.
 - Every call ends, and none panics, given enough memory. This takes some of the standard library's
   claims on trust.
 
 ## What's only tested
-Ties of both length and priority, the order of `segments` and of `hidden`, `column_count`, a
+Ties of both length and priority, the order of `segments` and of `hidden`, a
 `Problem`'s text, and which one is returned for input with several faults. The tests also compare whole layouts with a slow model, on random
 calendars, with extreme cells and priorities, with no limit on lanes, and on every three items over a
 small grid.

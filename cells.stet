@@ -11,6 +11,16 @@ fn row_count(grid: Grid) -> Int {
   grid.cell_count.ceil_div(grid.cells_per_row)
 }
 
+fn column_count(grid: Grid, hidden: HiddenDays) -> Int {
+  proved require grid.is_valid()
+  proved require every place: Int { hidden.columns.has(place) == grid.hidden_columns.has(place) }
+
+  claim result == grid.column_of(grid.cells_per_row)
+
+  proof each_member_hides_a_column(hidden.columns.keys(), grid, grid.cells_per_row)
+  grid.cells_per_row - hidden.columns.size
+}
+
 fn shown_cells(grid: Grid, hidden: HiddenDays, row: Int) -> List<Cell> {
   proved require grid.is_valid() and 0 <= row < row_count(grid)
   proved require every place: Int { hidden.columns.has(place) == grid.hidden_columns.has(place) }

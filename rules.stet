@@ -63,6 +63,12 @@ pub spec fn are_cells_of(cells: [Cell], grid: Grid, row: Int) -> Bool {
     }
 }
 
+// Whether every cell, and every bar from end to end, is inside this many columns.
+pub spec fn Row.fits_in(self, column_count: Int) -> Bool {
+  (every cell in @cells { 0 <= cell.column < column_count })
+    and every bar in @segments { 0 <= bar.column < bar.column + bar.width <= column_count }
+}
+
 pub spec fn Segment.is_over(self, cell: Cell) -> Bool { @column <= cell.column < @column + @width }
 
 // Whether the bar begins and ends on cells of the row, and is over just those that its item covers.

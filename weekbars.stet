@@ -6,7 +6,7 @@ must not panic
 
 import ./lanes { Span }
 
-part cells, bars, rules, proofs/steps, proofs/rows, proofs/counting
+part cells, bars, rules, proofs/steps, proofs/rows, proofs/counting, proofs/columns
 
 // Something that covers the cells from first to last, both included. It may begin before the grid
 // or end after it. The layout refers to an item by its index in the list that it was given.
@@ -108,6 +108,12 @@ pub fn lay_out(items: [Item], grid: Grid) -> Layout fails Problem {
     every row in result.rows { row.keeps_the_rules(items, grid.lanes) }
   }
 
+  // column_count is how many columns aren't hidden, and nothing is drawn outside them.
+  claim if succeeds { result.column_count == grid.column_of(grid.cells_per_row) }
+  claim if succeeds {
+    every row in result.rows { row.fits_in(result.column_count) }
+  }
+
   check_grid(grid)
   if items.find_where(item => item.last < item.first) is some(index) {
     fail :ends_before_start(index)
@@ -121,7 +127,8 @@ pub fn lay_out(items: [Item], grid: Grid) -> Layout fails Problem {
     rows.push(lay_out_row(items, queue, shown_cells(grid, hidden, row), grid.lanes))
   }
 
-  Layout { column_count: grid.cells_per_row - hidden.columns.size, rows }
+  proof rows_fit(rows, items, grid)
+  Layout { column_count: column_count(grid, hidden), rows }
 }
 
 fn check_grid(grid: Grid) fails Problem {

@@ -16,6 +16,17 @@ test "hidden columns close up, in any order and however often they're listed" {
   expect lay_out([], grid).column_count == 2
 }
 
+test "column_count is a full row's, even if no row is full or no column is left" {
+  high = Int.max_value()
+  grid = Grid { cell_count: 2, cells_per_row: 3, lanes: 1 }
+  expect lay_out([], grid).column_count == 3
+  expect lay_out([], Grid { ..grid, cell_count: 0, hidden_columns: [2] }).column_count == 2
+  expect lay_out([], Grid { ..grid, cells_per_row: high, hidden_columns: [high - 1] }).column_count
+    == high - 1
+  expect lay_out([item(0, 1)], Grid { ..grid, hidden_columns: [0, 1, 2, 1] })
+    == Layout { column_count: 0, rows: [Row { cells: [], segments: [] }] }
+}
+
 test "a hidden cell leaves a blank, and one outside the grid changes nothing" {
   grid = Grid { cell_count: 6, cells_per_row: 3, lanes: 1, hidden_cells: [0, 4, -1, 99] }
   expect cells_of(grid) == [[(1, 1), (2, 2)], [(3, 0), (5, 2)]]
