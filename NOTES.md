@@ -17,7 +17,8 @@
    exactly the items that cover it.
 4. A count appears only where something is really hidden.
 5. Long bars come first: no bar is pushed down or out by a shorter one, except that the last lane
-   goes to a count when two bars want it.
+   goes to a count when two bars want it. Ties go to the higher priority, then the earlier first
+   cell, then the earlier place in the list.
 6. A bar is marked as continuing exactly where its item goes on beyond it.
 
 ## Other rules

@@ -73,9 +73,9 @@ These hold for every input. They're the claims on `lay_out`, in the terms of [ru
 - In every shown cell, each item that covers it is either visible or listed as hidden, exactly
   once. The visible items plus the hidden count equal the items that cover the cell.
 - A cell only lists items that cover it and have no bar in that row.
-- A bar only passes over a lane where it meets a longer item's bar, or that of an equally long item
-  with at least its priority. An item is only hidden if that keeps it from every lane but the last,
-  and it shares a cell with another hidden item.
+- A bar only passes over a lane where it meets the bar of an item that goes before it, by the whole
+  rule under Order, with all its tie-breaks. An item is only hidden if that keeps it from every lane
+  but the last, and it shares a cell with another hidden item.
 - The rows hold each cell that isn't a hidden day, once, in order and in the right column.
 - `column_count` is exactly the number of columns that aren't hidden, and every cell and every
   segment lies inside it.
@@ -85,7 +85,7 @@ These hold for every input. They're the claims on `lay_out`, in the terms of [ru
   claims on trust.
 
 ## What's only tested
-Ties of both length and priority, the order of `segments` and of `hidden`, a
+The order of `segments` and of `hidden`, a
 `Problem`'s text, and which one is returned for input with several faults. The tests also compare whole layouts with a slow model, on random
 calendars, with extreme cells and priorities, with no limit on lanes, and on every three items over a
 small grid.

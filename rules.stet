@@ -150,19 +150,23 @@ pub spec fn marks_are_right(row: Row, items: [Item]) -> Bool {
   }
 }
 
-pub spec fn Item.outranks(self, other: Item) -> Bool {
-  length = @last - @first
-  other_length = other.last - other.first
-  length > other_length or (length == other_length and @priority > other.priority)
+// Whether the item with this index chooses its lane before the other one. No two items tie.
+pub spec fn goes_before(index: Int, other: Int, items: [Item]) -> Bool {
+  if not (0 <= index < items.size and 0 <= other < items.size) { return false }
+  a = items[index]
+  b = items[other]
+  if a.last - a.first != b.last - b.first { return a.last - a.first > b.last - b.first }
+  if a.priority != b.priority { return a.priority > b.priority }
+  if a.first != b.first { return a.first < b.first }
+  index < other
 }
 
-// Whether a bar that the item doesn't outrank has this lane, over one of the item's cells.
-pub spec fn is_kept_from(lane: Int, item: Item, row: Row, items: [Item]) -> Bool {
+// Whether a bar that goes before the item has this lane, over one of the item's cells.
+pub spec fn is_kept_from(lane: Int, index: Int, row: Row, items: [Item]) -> Bool {
   any bar in row.segments {
     bar.lane == lane
-      and 0 <= bar.item < items.size
-      and not item.outranks(items[bar.item])
-      and any cell in row.cells { bar.is_over(cell) and item.covers(cell.number) }
+      and goes_before(bar.item, index, items)
+      and any cell in row.cells { bar.is_over(cell) and items[index].covers(cell.number) }
   }
 }
 
@@ -170,7 +174,7 @@ pub spec fn is_kept_from(lane: Int, item: Item, row: Row, items: [Item]) -> Bool
 pub spec fn bars_are_as_high_as_they_can_be(row: Row, items: [Item]) -> Bool {
   every bar in row.segments {
     0 <= bar.item < items.size
-      and every lane in 0..bar.lane { is_kept_from(lane, items[bar.item], row, items) }
+      and every lane in 0..bar.lane { is_kept_from(lane, bar.item, row, items) }
   }
 }
 
@@ -183,7 +187,7 @@ pub spec fn is_crowded_out(index: Int, row: Row) -> Bool {
 pub spec fn had_no_room(index: Int, row: Row, items: [Item], lane_count: Int) -> Bool {
   0 <= index < items.size
     and is_crowded_out(index, row)
-    and every lane in 0..lane_count - 1 { is_kept_from(lane, items[index], row, items) }
+    and every lane in 0..lane_count - 1 { is_kept_from(lane, index, row, items) }
 }
 
 // Rule 5, for hidden items.

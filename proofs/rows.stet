@@ -61,12 +61,10 @@ proof fn piece_had_no_room(
   claim had_no_room(pieces.owners[at], row, items, lane_count)
 
   spec spans = pieces.spans
-  prove every lane in 0..lane_count - 1 {
-    is_kept_from(lane, items[pieces.owners[at]], row, items)
-  } by {
+  prove every lane in 0..lane_count - 1 { is_kept_from(lane, pieces.owners[at], row, items) } by {
     prove every earlier in 0..at {
       if assigned[earlier] is some(held) and held == lane and spans[at].meets(spans[earlier]) {
-        is_kept_from(lane, items[pieces.owners[at]], row, items)
+        is_kept_from(lane, pieces.owners[at], row, items)
       }
     } by {
       spec place = max(spans[at].start, spans[earlier].start)

@@ -9,11 +9,11 @@ spec fn are_same_cells(a: [Cell], b: [Cell]) -> Bool {
   }
 }
 
-// Whether these are indexes of different items, none of which outranks an earlier one.
+// Whether these are indexes of different items, in the order that they choose lanes.
 spec fn is_queue(queue: [Int], items: [Item]) -> Bool {
   (every index in queue { 0 <= index < items.size }) and every i in 0..queue.size {
     every j in 0..i {
-      queue[j] != queue[i] and not items[queue[i]].outranks(items[queue[j]])
+      queue[j] != queue[i] and goes_before(queue[j], queue[i], items)
     }
   }
 }
