@@ -12,7 +12,8 @@
 
 ## Rules that must always hold
 1. A bar stays in one lane throughout a row, and is drawn over exactly the days of its item there.
-2. No bar overlaps another bar or a count, or falls outside the lanes that fit.
+2. No bar overlaps another bar or a count, or falls outside the lanes that fit. No bar or cell falls
+   outside `column_count`.
 3. Nothing is lost or counted twice: in every cell, the visible items plus the hidden ones are
    exactly the items that cover it.
 4. A count appears only where something is really hidden.
@@ -20,6 +21,7 @@
    goes to a count when two bars want it. Ties go to the higher priority, then the earlier first
    cell, then the earlier place in the list.
 6. A bar is marked as continuing exactly where its item goes on beyond it.
+7. A row's segments, and each cell's hidden items, are listed in the order of rule 5.
 
 ## Other rules
 - Each row gives out its lanes afresh, so an item may change lanes, or be hidden, in its next row.

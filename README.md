@@ -47,7 +47,8 @@ into cells and prints a whole month. Build it with `stet build demo/main.stet -o
 ## How it lays things out
 - **Order.** Longer items choose first, and each takes the highest lane that's free all along its
   part of the row. Length is the whole item's, even where little of it shows. Ties go to the higher
-  priority, then the earlier first cell, then the earlier place in your list.
+  priority, then the earlier first cell, then the earlier place in your list. A row's `segments`
+  and a cell's `hidden` are listed in that order too.
 - **Counts.** `lanes` includes the count's lane, so a cell's three appointments fit in three lanes,
   and four show as two bars and "+2". Draw a count in the last lane of each cell whose `hidden`
   isn't empty. If there's no limit on lanes, pass `Int.max_value()`.
@@ -76,6 +77,7 @@ These hold for every input. They're the claims on `lay_out`, in the terms of [ru
 - A bar only passes over a lane where it meets the bar of an item that goes before it, by the whole
   rule under Order, with all its tie-breaks. An item is only hidden if that keeps it from every lane
   but the last, and it shares a cell with another hidden item.
+- `segments` and `hidden` are listed in that same order.
 - The rows hold each cell that isn't a hidden day, once, in order and in the right column.
 - `column_count` is exactly the number of columns that aren't hidden, and every cell and every
   segment lies inside it.
@@ -85,7 +87,6 @@ These hold for every input. They're the claims on `lay_out`, in the terms of [ru
   claims on trust.
 
 ## What's only tested
-The order of `segments` and of `hidden`, a
-`Problem`'s text, and which one is returned for input with several faults. The tests also compare whole layouts with a slow model, on random
+A `Problem`'s text, and which one is returned for input with several faults. The tests also compare whole layouts with a slow model, on random
 calendars, with extreme cells and priorities, with no limit on lanes, and on every three items over a
 small grid.

@@ -197,6 +197,18 @@ pub spec fn hidden_items_had_no_room(row: Row, items: [Item], lane_count: Int) -
   }
 }
 
+// Rule 7.
+pub spec fn lists_are_in_order(row: Row, items: [Item]) -> Bool {
+  (every i, bar in row.segments {
+    every j in 0..i { goes_before(row.segments[j].item, bar.item, items) }
+  })
+    and every cell in row.cells {
+      every i, index in cell.hidden {
+        every j in 0..i { goes_before(cell.hidden[j], index, items) }
+      }
+    }
+}
+
 pub spec fn Row.keeps_the_rules(self, items: [Item], lane_count: Int) -> Bool {
   bars_are_whole(self, items)
     and bars_are_apart(self, lane_count)
@@ -207,4 +219,5 @@ pub spec fn Row.keeps_the_rules(self, items: [Item], lane_count: Int) -> Bool {
     and bars_are_as_high_as_they_can_be(self, items)
     and hidden_items_had_no_room(self, items, lane_count)
     and marks_are_right(self, items)
+    and lists_are_in_order(self, items)
 }

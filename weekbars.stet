@@ -59,7 +59,7 @@ pub data Segment {
 pub data Row {
   // The cells that are shown, in order.
   cells: List<Cell>,
-  // The bars that are visible, in the order that they got lanes.
+  // The bars that are visible, in the order that they wanted lanes, which isn't by lane or column.
   segments: List<Segment>,
 }
 

@@ -38,11 +38,32 @@ proof fn row_keeps_the_rules(
   }
 
   cells_add_up(row, items)
+  prove every place, cell in row.cells { is_queue(cell.hidden, items) } by {
+    hidden_keep_their_order(pieces, assigned, items, place, assigned.size)
+  }
+
+  prove lists_are_in_order(row, items)
   prove bars_are_as_high_as_they_can_be(row, items)
   prove every at in 0..assigned.size {
     if assigned[at] is none { had_no_room(pieces.owners[at], row, items, lane_count) }
   } by {
     piece_had_no_room(row, items, pieces, assigned, lane_count, at)
+  }
+}
+
+proof fn hidden_keep_their_order(
+  pieces: Pieces,
+  assigned: [Int?],
+  items: [Item],
+  place: Int,
+  n: Int,
+) {
+  require is_queue(pieces.owners, items)
+
+  claim is_queue(hidden_at(pieces, assigned, place, n), items)
+
+  if n > 0 {
+    hidden_keep_their_order(pieces, assigned, items, place, n - 1)
   }
 }
 

@@ -73,7 +73,7 @@ spec fn draws(
     and bar.continues_after == (bar.last < items[bar.item].last)
 }
 
-// Whether there's one bar for each of the first n pieces that has a lane, and no other.
+// Whether there's one bar for each of the first n pieces that has a lane, in order, and no other.
 spec fn are_drawn(
   bars: [Segment],
   items: [Item],
@@ -92,7 +92,7 @@ spec fn are_drawn(
       }
     })
     and every i in 0..bars.size {
-      every j in 0..i { bars[j].item != bars[i].item }
+      every j in 0..i { goes_before(bars[j].item, bars[i].item, items) }
     }
 }
 

@@ -1,8 +1,24 @@
 // Lays out a million items in a built program, and checks that every cell's total is right.
+// It checks the order of the lists too, since its proof takes std's sort on trust.
 import random
 import weekbars { Grid, Item }
 
 data WrongTotal { cell: Int }
+data OutOfOrder { earlier: Int, later: Int }
+
+// Of two items, the one with the greater precedence is listed first.
+fn precedence(items: [Item], index: Int) -> (Int, Int, Int, Int) {
+  item = items[index]
+  (item.last - item.first, item.priority, -item.first, -index)
+}
+
+fn check_order(items: [Item], indexes: [Int]) {
+  for at in 1..indexes.size {
+    earlier = indexes[at - 1]
+    later = indexes[at]
+    if precedence(items, earlier) <= precedence(items, later) { fail OutOfOrder { earlier, later } }
+  }
+}
 
 fn check(name: Str, item_count: Int, longest: Int, grid: Grid) {
   var rng = random.new(1), items = List<Item>(), unaccounted = List.filled(grid.cell_count, 0)
@@ -18,7 +34,12 @@ fn check(name: Str, item_count: Int, longest: Int, grid: Grid) {
   Console.print("{name}: {Clock.monotonic() - started}")
 
   for row in layout.rows {
-    for cell in row.cells { unaccounted[cell.number] -= cell.hidden.size }
+    for cell in row.cells {
+      check_order(items, cell.hidden)
+      unaccounted[cell.number] -= cell.hidden.size
+    }
+
+    check_order(items, row.segments.map(bar => bar.item))
     for bar in row.segments {
       for cell in bar.first..=bar.last { unaccounted[cell] -= 1 }
     }
