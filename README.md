@@ -87,6 +87,9 @@ These hold for every input. They're the claims on `lay_out`, in the terms of [ru
   claims on trust.
 
 ## What's only tested
-A `Problem`'s text, and which one is returned for input with several faults. The tests also compare whole layouts with a slow model, on random
-calendars, with extreme cells and priorities, with no limit on lanes, and on every three items over a
-small grid.
+- A `Problem`'s text, and which one is returned for input with several faults.
+- The example above, which [test/readme.sh](test/readme.sh) runs in a project of its own, and the
+  demo.
+
+The tests also compare whole layouts with a slow model: on random calendars, with extreme cells and
+priorities, with no limit on lanes, and on every three items over a small grid.
