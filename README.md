@@ -81,6 +81,8 @@ These hold for every input. They're the claims on `lay_out`, in the terms of [ru
 - The rows hold each cell that isn't a hidden day, once, in order and in the right column.
 - `column_count` is exactly the number of columns that aren't hidden, and every cell and every
   segment lies inside it.
+- These rules leave nothing free: only one row can keep them, for given items and a given grid. So
+  a month looks the same each time, and in any later version that keeps these claims.
 - A call fails exactly when its input is one of those listed under Refusals. Its `Problem` is true
   of that input: the field, the hidden column or the item that it names is a bad one.
 - Every call ends, and none panics, given enough memory. This takes some of the standard library's

@@ -221,3 +221,15 @@ pub spec fn Row.keeps_the_rules(self, items: [Item], lane_count: Int) -> Bool {
     and marks_are_right(self, items)
     and lists_are_in_order(self, items)
 }
+
+// The rules leave nothing to the code's choice. If one is loosened so that they do, this fails.
+pub proof fn only_one_row_keeps_the_rules(a: Row, b: Row, items: [Item], grid: Grid, at: Int) {
+  require grid.is_valid()
+  require are_cells_of(a.cells, grid, at) and a.keeps_the_rules(items, grid.lanes)
+  require are_cells_of(b.cells, grid, at) and b.keeps_the_rules(items, grid.lanes)
+
+  claim a == b
+
+  cells_agree(a.cells, b.cells, grid, at)
+  rows_agree(a, b, items, grid.lanes)
+}
