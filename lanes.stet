@@ -40,6 +40,8 @@ fn fill_lane(spans: [Span], width: Size, lane: Int, edit lanes: [Int?]) {
 
   var is_taken = List.filled(width, false)
   for index, span in spans {
+    // No two spans in a lane meet, since is_taken marks just the positions that this one has
+    // filled.
     invariant are_below(lanes, lane + 1) and never_collide(spans, lanes)
     invariant every i in 0..spans.size {
       if lanes[i] == lane {

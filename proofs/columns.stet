@@ -12,28 +12,14 @@ proof fn each_member_hides_a_column(members: [Int], grid: Grid, n: Int) {
 
   if n > 0 {
     each_member_hides_a_column(members, grid, n - 1)
-    prove members.count(member => member < n)
-      == members.count(member => member < n - 1) + members.count_of(n - 1)
     prove members.count_of(n - 1) == Int(members.has(n - 1))
   }
-}
-
-proof fn shown_place_has_a_column(grid: Grid, place: Int, n: Int) {
-  require 0 <= place < n and not grid.hidden_columns.has(place)
-
-  claim grid.column_of(place) < grid.column_of(n)
-
-  if place < n - 1 { shown_place_has_a_column(grid, place, n - 1) }
 }
 
 proof fn row_fits(row: Row, items: [Item], grid: Grid, at: Int) {
   require are_cells_of(row.cells, grid, at) and bars_are_whole(row, items)
 
   claim row.fits_in(grid.column_of(grid.cells_per_row))
-
-  prove every cell in row.cells { cell.column < grid.column_of(grid.cells_per_row) } by {
-    shown_place_has_a_column(grid, cell.number - at * grid.cells_per_row, grid.cells_per_row)
-  }
 }
 
 proof fn rows_fit(rows: [Row], items: [Item], grid: Grid) {

@@ -25,7 +25,6 @@ proof fn row_keeps_the_rules(
 
   claim row.keeps_the_rules(items, lane_count)
 
-  prove bars_are_whole(row, items)
   prove counts_have_room(row, lane_count)
   prove every place, cell in row.cells {
     every index, item in items {
@@ -42,7 +41,6 @@ proof fn row_keeps_the_rules(
     hidden_keep_their_order(pieces, assigned, items, place, assigned.size)
   }
 
-  prove lists_are_in_order(row, items)
   prove bars_are_as_high_as_they_can_be(row, items)
   prove every at in 0..assigned.size {
     if assigned[at] is none { had_no_room(pieces.owners[at], row, items, lane_count) }
@@ -81,6 +79,7 @@ proof fn piece_had_no_room(
 
   claim had_no_room(pieces.owners[at], row, items, lane_count)
 
+  // In each lane but the last, it meets an earlier span, which starts under it or covers its start.
   spec spans = pieces.spans
   prove every lane in 0..lane_count - 1 { is_kept_from(lane, pieces.owners[at], row, items) } by {
     prove every earlier in 0..at {

@@ -62,7 +62,6 @@ proof fn upper_lanes_agree(a: Row, b: Row, items: [Item], lane_count: Int, index
 
   shares_no_lane(a, items, lane_count, index, lane)
   is_kept_from_both(b, a, items, index, lane)
-  prove not is_kept_from(lane, index, b, items)
   prove every place, cell in b.cells {
     if items[index].covers(cell.number) { has_lane(b, index, lane) }
   } by {
@@ -130,13 +129,6 @@ proof fn lanes_agree(a: Row, b: Row, items: [Item], lane_count: Int) {
   }
 }
 
-proof fn bars_agree(x: Segment, y: Segment, a: [Cell], b: [Cell], item: Item) {
-  require are_same_cells(a, b) and are_in_order(a)
-  require follows_item(x, item, a) and follows_item(y, item, b)
-
-  claim x.first == y.first and x.last == y.last and x.column == y.column and x.width == y.width
-}
-
 proof fn contents_agree(a: Row, b: Row, items: [Item], lane_count: Int) {
   require are_both_right(a, b, items, lane_count)
 
@@ -147,13 +139,6 @@ proof fn contents_agree(a: Row, b: Row, items: [Item], lane_count: Int) {
 
   lanes_agree(a, b, items, lane_count)
   lanes_agree(b, a, items, lane_count)
-  prove every x in a.segments {
-    every y in b.segments {
-      if x.item == y.item { x == y }
-    }
-  } by {
-    bars_agree(x, y, a.cells, b.cells, items[x.item])
-  }
 
   prove every place, cell in a.cells {
     every index in cell.hidden { b.cells[place].hidden.has(index) }
