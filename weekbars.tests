@@ -3,6 +3,12 @@ fn cells_of(grid: Grid) -> List<List<(Int, Int)>> {
   lay_out([], grid).rows.map(row => row.cells.map(cell => (cell.number, cell.column)))
 }
 
+test "by default, priority is 0 and a row is a week with no hidden days" {
+  expect Item { first: 0, last: 0 }.priority == 0
+  expect Grid { cell_count: 1, lanes: 1 }
+    == Grid { cell_count: 1, cells_per_row: 7, lanes: 1, hidden_columns: [], hidden_cells: [] }
+}
+
 test "cells wrap into rows, and the last row may be short" {
   grid = Grid { cell_count: 5, cells_per_row: 3, lanes: 1 }
   expect cells_of(grid) == [[(0, 0), (1, 1), (2, 2)], [(3, 0), (4, 1)]]
