@@ -81,17 +81,23 @@ These hold for every input. They're the claims on `lay_out`, in the terms of [ru
 - The rows hold each cell that isn't a hidden day, once, in order and in the right column.
 - `column_count` is exactly the number of columns that aren't hidden, and every cell and every
   segment lies inside it.
-- These rules leave nothing free: only one row can keep them, for given items and a given grid. So
-  a month looks the same each time, and in any later version that keeps these claims.
+- These rules leave nothing free: for given items and a given grid, only one layout keeps them all.
+  So a month looks the same each time.
 - A call fails exactly when its input is one of those listed under Refusals. Its `Problem` is true
   of that input: the field, the hidden column or the item that it names is a bad one.
-- Every call ends, and none panics, given enough memory. This takes some of the standard library's
-  claims on trust.
+- Every call ends, and none panics, given enough memory.
+
+The proofs stop at the `Layout` that's returned, so turning dates into cells and drawing are up to
+you. They take some of the standard library's claims on trust, and the last tie-break relies on its
+sort being stable. None of these rules is left to a check at run time.
 
 ## What's only tested
 - A `Problem`'s text, and which one is returned for input with several faults.
+- The default values of `Item` and `Grid`.
 - The example above, which [test/readme.sh](test/readme.sh) runs in a project of its own, and the
   demo.
 
 The tests also compare whole layouts with a slow model: on random calendars, with extreme cells and
 priorities, with no limit on lanes, and on every three items over a small grid.
+[test/large.stet](test/large.stet) checks the totals and the order for a million items. It prints
+how long they take, but no test holds the package to the times given above.
