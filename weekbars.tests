@@ -1,3 +1,5 @@
+import tasks
+
 // Each row's cells, as (number, column).
 fn cells_of(grid: Grid) -> List<List<(Int, Int)>> {
   lay_out([], grid).rows.map(row => row.cells.map(cell => (cell.number, cell.column)))
@@ -205,6 +207,25 @@ test "the most extreme cells and priorities are ranked like any others" {
     | b  . |
     | a  . |
     """
+}
+
+// Fails the test if the layout takes more than a second of work.
+fn lay_out_quickly(items: [Item], grid: Grid) -> Layout {
+  tasks.isolated(limits: tasks.Limits { cpu: :total(1s) }, () => lay_out(items, grid))
+}
+
+test "a tall pile on one day gets its lanes quickly" {
+  items = List.filled(30_000, item(3, 3))
+  layout = lay_out_quickly(items, Grid { cell_count: 7, lanes: Int.max_value() })
+  expect layout.rows[0].segments.map(bar => bar.lane) == List.filled_by(items.size, lane => lane)
+}
+
+test "long bars in a wide row get their lanes quickly" {
+  // Each starts before those that chose ahead of it, so it's a long way from its start to a clash.
+  items = List.filled_by(1_000, at => item(10 * at, 10 * at + 9_999, priority: at))
+  grid = Grid { cell_count: 20_000, cells_per_row: 20_000, lanes: Int.max_value() }
+  expect lay_out_quickly(items, grid).rows[0].segments.map(bar => (bar.item, bar.lane))
+    == List.filled_by(items.size, lane => (items.size - 1 - lane, lane))
 }
 
 // NOTES.md asks whether this should change.
