@@ -1,0 +1,59 @@
+// Holds lay_out to the work that README.md says it takes, on calendars of many shapes.
+// A test measures CPU time in steps, so a slow or busy machine makes no difference.
+import random
+import tasks
+import weekbars { Grid, Item, lay_out }
+
+// What a caller can expect to pay for: each item and cell, each cell that an item covers, and in
+// each row, each different stretch of cells times the lanes that the row could fill.
+fn allowance(items: [Item], grid: Grid) -> Duration {
+  var entries = items.size + grid.hidden_cells.size + grid.cell_count, covered = 0, tries = 0
+  for row in 0..grid.cell_count.ceil_div(grid.cells_per_row) {
+    start = row * grid.cells_per_row
+    end = min(start + grid.cells_per_row, grid.cell_count)
+    stretches = items
+      .filter(item => item.first < end and item.last >= start)
+      .map(item => (max(item.first, start), min(item.last + 1, end)))
+    entries += stretches.size
+    covered += stretches.sum(((from, to)) => to - from)
+    tries += Set.of(stretches).size * min(grid.lanes, stretches.size)
+  }
+
+  1ms + 1us * (entries + (covered + tries) / 32)
+}
+
+// Copies of `kinds` items, with priorities that shuffle the order in which they choose.
+fn calendar(edit rng: random.Rng, grid: Grid, count: Int, kinds: Int, length: Int) -> List<Item> {
+  firsts = List.filled_by(kinds, _ => rng.below(grid.cell_count + length - 1) - length + 1)
+  List.filled_by(count, _ => {
+    first = firsts[rng.below(kinds)]
+    Item { first, last: first + length - 1, priority: rng.below(count) }
+  })
+}
+
+test "work keeps within its allowance, whatever the calendar's shape" (seed: u32) {
+  // Each is (cells_per_row, cell_count, count, kinds, length).
+  shapes = [
+    (7, 42, 5_000, 5_000, 1),           // A busy month of appointments,
+    (7, 42, 5_000, 5_000, 9),           // and of trips.
+    (7, 700, 2_000, 2_000, 9),          // Many rows.
+    (1, 2, 5_000, 2, 1),                // Two tall piles.
+    (10_000, 10_000, 5_000, 2, 1),      // Tall piles in a row that's wide and nearly empty.
+    (10_000, 10_000, 2_000, 2_000, 3),  // Many bars in each lane.
+    (2_000, 2_000, 500, 500, 1_000),    // Long bars that nearly all differ and nearly all meet.
+  ]
+
+  var rng = random.new(seed)
+  for (cells_per_row, cell_count, count, kinds, length) in shapes {
+    grid = Grid {
+      cell_count,
+      cells_per_row,
+      lanes: [1, 4, count / 10, Int.max_value()][rng.below(4)],
+      hidden_cells: List.filled_by(rng.below(1 + cell_count / 4), _ => rng.below(cell_count)),
+    }
+
+    items = calendar(edit rng, grid, count, kinds, length)
+    limits = tasks.Limits { cpu: :total(allowance(items, grid)) }
+    expect tasks.isolated(limits, () => lay_out(items, grid).column_count) == cells_per_row
+  }
+}
