@@ -62,9 +62,10 @@ into cells and prints a whole month. Build it with `stet build demo/main.stet -o
 - **Refusals.** `lay_out` fails with a `Problem` for an item that ends before it starts, a negative
   `cell_count`, fewer than one lane or cell per row, or a hidden column that no row could have.
 
-A month with 200 items takes about 0.1 ms, and a million items in four lanes take under a second.
-Time grows with a row's bars times the lanes that they fill, so 100,000 items in one month with no
-limit on lanes take about 3 seconds.
+A month with 200 items takes about 0.2 ms, and one with a million items takes about a second, with
+or without a limit on lanes. Time grows with the grid and with the cells that the items cover. It
+also grows with a row's different stretches of cells times the lanes that they fill, which only
+matters in very wide rows: 50,000 long bars in 17,000 lanes of one row take about 4 seconds.
 
 ## What's proved
 These hold for every input. They're the claims on `lay_out`, in the terms of [rules.stet](rules.stet).
@@ -94,6 +95,7 @@ sort being stable. None of these rules is left to a check at run time.
 ## What's only tested
 - A `Problem`'s text, and which one is returned for input with several faults.
 - The default values of `Item` and `Grid`.
+- How the work grows, which [tests/work.tests](tests/work.tests) counts in steps.
 - The example above, which [test/readme.sh](test/readme.sh) runs in a project of its own, and the
   demo.
 

@@ -56,6 +56,7 @@ fn lay_out_row(items: [Item], queue: [Int], take cells: List<Cell>, lane_count: 
   claim result.keeps_the_rules(items, lane_count)
 
   pieces = cut(items, queue, cells)
+  proof longer_items_do_not_fit_inside(pieces, items, cells)
   assigned = lanes.assign(pieces.spans, cells.size, lane_count)
   segments = segments_of(items, pieces, assigned, cells)
   list_hidden(pieces, assigned, edit cells)

@@ -1,68 +1,123 @@
 // Shares out the lanes of one row. It knows nothing of items or days, only of spans that each want
 // a run of positions.
 
-part proofs/demand
+part proofs/demand, proofs/twins
 
 // The positions from start up to, but not including, end.
 pub data Span { start: Size, end: Size } where start < end
 
+// Twins are spans that are equal. `firsts` has the index of the first of each set of twins, in
+// order, and `next` has the index of each span's next twin.
+data Twins { firsts: List<Int>, next: List<Int?> }
+
 // Returns each span's lane, from 0, or none for a span that has to be hidden. Earlier spans get
 // the first choice. The last lane stays empty wherever a span is hidden, to make room for a count.
 pub fn assign(spans: [Span], width: Size, lane_count: Int) -> List<Int?> {
-  require lane_count >= 1, every span in spans { span.end <= width }
+  proved require lane_count >= 1, every span in spans { span.end <= width }
+  proved require none_is_inside_a_later_one(spans)
 
   claim are_fair(spans, result, lane_count)
 
   last_lane = lane_count - 1
-  var lanes = List<Int?>.filled(spans.size, none)
+  var lanes = List<Int?>.filled(spans.size, none), latest_lane = List.filled(width, -1)
+
+  // Of twins that are waiting, only the first could get a lane, so the others aren't tried. That
+  // leaves at most 28 contenders in a row of seven, however many spans there are.
+  twins = find_twins(spans)
+  var contenders = copy twins.firsts
   for lane in 0..last_lane {
     invariant lanes.size == spans.size and are_below(lanes, lane) and never_collide(spans, lanes)
-    invariant keeps_turns(spans, lanes, lane)
+    invariant keeps_turns(spans, lanes, lane) and are_contenders(contenders, spans, lanes)
+    invariant latest_lane.size == width and every latest in latest_lane { latest < lane }
 
-    if lanes.all(each => each is not none) { break }
-    fill_lane(spans, width, lane, edit lanes)
+    if contenders.is_empty() { break }
+    spec before = lanes
+    fill_lane(spans, contenders, lane, edit latest_lane, edit lanes)
+    heirs = next_contenders(contenders, twins, lanes)
+    proof heirs_are_contenders(heirs, contenders, twins, spans, before, lanes, lane)
+    contenders = heirs
   }
 
   fill_last_lane(spans, width, last_lane, edit lanes)
   lanes
 }
 
-// Gives the lane to each span that's still waiting, in turn, if there's room for it.
-fn fill_lane(spans: [Span], width: Size, lane: Int, edit lanes: [Int?]) {
-  proved require lanes.size == spans.size, every span in spans { span.end <= width }
+fn find_twins(spans: [Span]) -> Twins {
+  claim are_contenders(result.firsts, spans, List<Int?>.filled(spans.size, none))
+  claim are_linked(result, spans)
+
+  var earliest = Map<Span, Int>(), next = List<Int?>.filled(spans.size, none)
+  for index, span in reverse spans {
+    invariant next.size == spans.size
+    invariant every any_span: Span { is_next_twin(earliest.get(any_span), spans, any_span, index) }
+    invariant every i in index..spans.size { is_next_twin(next[i], spans, spans[i], i + 1) }
+
+    next[index] = earliest.put(span, index)
+  }
+
+  Twins { firsts: earliest.values().sorted(), next }
+}
+
+// A contender that has got a lane gives its turn to its next twin.
+fn next_contenders(contenders: [Int], twins: Twins, lanes: [Int?]) -> List<Int> {
+  proved require twins.next.size == lanes.size, every i in contenders { 0 <= i < lanes.size }
+
+  claim result.is_sorted() and take_over_from(result, contenders, twins, lanes)
+
+  contenders
+    .filter_map(index => if lanes[index] is none { index } else { twins.next[index] })
+    .sorted()
+}
+
+// Gives the lane to each contender in turn, if there's room for it. For each position, latest_lane
+// has the lane that was last given out there.
+fn fill_lane(
+  spans: [Span],
+  contenders: [Int],
+  lane: Int,
+  edit latest_lane: [Int],
+  edit lanes: [Int?],
+) {
+  proved require are_contenders(contenders, spans, lanes) and none_is_inside_a_later_one(spans)
   proved require lane >= 0 and are_below(lanes, lane) and never_collide(spans, lanes)
+  proved require every span in spans { span.end <= latest_lane.size }
+  proved require every latest in latest_lane { latest < lane }
 
   claim are_below(lanes, lane + 1) and never_collide(spans, lanes)
-  claim only_adds(old lanes, lanes, lane)
+  claim only_adds(old lanes, lanes, lane, contenders)
+  claim every latest in latest_lane { latest <= lane }
   claim every i in 0..spans.size {
     if lanes[i] is none { is_blocked(spans, lanes, i, lane) }
   }
 
-  var is_taken = List.filled(width, false)
-  for index, span in spans {
-    // No two spans in a lane meet, since is_taken marks just the positions that this one has
+  for turn, index in contenders {
+    // No two spans in a lane meet, since latest_lane marks just the positions that this one has
     // filled.
     invariant are_below(lanes, lane + 1) and never_collide(spans, lanes)
+    invariant only_adds(old lanes, lanes, lane, contenders[..turn])
+    invariant every latest in latest_lane { latest <= lane }
     invariant every i in 0..spans.size {
       if lanes[i] == lane {
-        every at in spans[i].start..spans[i].end { is_taken[at] }
+        every at in spans[i].start..spans[i].end { latest_lane[at] == lane }
       }
     }
 
-    invariant every at in 0..width {
-      if is_taken[at] {
-        any i in 0..index { lanes[i] == lane and spans[i].holds(at) }
+    invariant every at in 0..latest_lane.size {
+      if latest_lane[at] == lane {
+        any i in 0..spans.size { lanes[i] == lane and spans[i].holds(at) }
       }
     }
 
-    // Each span that was passed over meets an earlier one in this lane.
-    invariant every i in 0..index {
+    // Each contender that was passed over meets an earlier span in this lane.
+    invariant every i in contenders[..turn] {
       if lanes[i] is none { is_blocked(spans, lanes, i, lane) }
     }
 
-    if lanes[index] is not none or is_taken[span.start..span.end].has(true) { continue }
+    // No earlier span is inside this one, so any that meets it holds one of its ends.
+    span = spans[index]
+    if latest_lane[span.start] == lane or latest_lane[span.end - 1] == lane { continue }
     lanes[index] = lane
-    for at in span.start..span.end { is_taken[at] = true }
+    for at in span.start..span.end { latest_lane[at] = lane }
   }
 }
 
@@ -159,10 +214,10 @@ pub spec fn keeps_turns(spans: [Span], lanes: [Int?], limit: Int) -> Bool {
   }
 }
 
-// Whether the only change is that some waiting spans got the lane.
-spec fn only_adds(before: [Int?], after: [Int?], lane: Int) -> Bool {
+// Whether the only change is that some waiting contenders got the lane.
+spec fn only_adds(before: [Int?], after: [Int?], lane: Int, contenders: [Int]) -> Bool {
   after.size == before.size and every i in 0..before.size {
-    after[i] == before[i] or (before[i] is none and after[i] == lane)
+    after[i] == before[i] or (before[i] is none and after[i] == lane and contenders.has(i))
   }
 }
 
@@ -171,4 +226,11 @@ spec fn after_last_lane(spans: [Span], lanes: [Int?], i: Int, last_lane: Int) ->
   require 0 <= i < lanes.size
 
   if lanes[i] is none and not has_rival(spans, lanes, i) { last_lane } else { lanes[i] }
+}
+
+// Whether no span lies inside a later one without reaching either of its ends.
+pub spec fn none_is_inside_a_later_one(spans: [Span]) -> Bool {
+  every i, span in spans {
+    every j in 0..i { spans[j].start <= span.start or span.end <= spans[j].end }
+  }
 }

@@ -46,6 +46,18 @@ spec fn Pieces.match_items(self, items: [Item], cells: [Cell]) -> Bool {
   }
 }
 
+// A piece that's inside another, and reaches neither of its ends, belongs to a shorter item.
+proof fn longer_items_do_not_fit_inside(pieces: Pieces, items: [Item], cells: [Cell]) {
+  require pieces.match_items(items, cells) and are_in_order(cells)
+
+  claim lanes.none_is_inside_a_later_one(pieces.spans)
+
+  prove every at, span in pieces.spans {
+    items[pieces.owners[at]].covers(cells[span.start].number)
+      and items[pieces.owners[at]].covers(cells[span.end - 1].number)
+  }
+}
+
 // Whether the bar is the one for piece number at.
 spec fn draws(
   bar: Segment,

@@ -57,5 +57,5 @@ fn main() {
     lanes: 50,
   })
 
-  check("no limit on lanes", 10_000, 9, Grid { cell_count: 42, lanes: Int.max_value() })
+  check("no limit on lanes", 1_000_000, 9, Grid { cell_count: 42, lanes: Int.max_value() })
 }
