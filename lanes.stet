@@ -28,7 +28,6 @@ pub fn assign(spans: [Span], width: Size, lane_count: Int) -> List<Int?> {
   for lane in 0..last_lane {
     invariant lanes.size == spans.size and are_below(lanes, lane) and never_collide(spans, lanes)
     invariant keeps_turns(spans, lanes, lane) and are_contenders(contenders, spans, lanes)
-    invariant latest_lane.size == width and every latest in latest_lane { latest < lane }
 
     if contenders.is_empty() { break }
     spec before = lanes

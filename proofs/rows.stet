@@ -79,8 +79,9 @@ proof fn piece_had_no_room(
 
   claim had_no_room(pieces.owners[at], row, items, lane_count)
 
-  // In each lane but the last, it meets an earlier span, which starts under it or covers its start.
   spec spans = pieces.spans
+
+  // In each lane but the last, it meets an earlier span, which starts under it or covers its start.
   prove every lane in 0..lane_count - 1 { is_kept_from(lane, pieces.owners[at], row, items) } by {
     prove every earlier in 0..at {
       if assigned[earlier] is some(held) and held == lane and spans[at].meets(spans[earlier]) {
