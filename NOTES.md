@@ -1,9 +1,16 @@
 # Notes
 
 ## Open questions
+- **Should one crowded day hide a long bar for its whole row?** A bar in the last lane gives way to
+  a count. So with one lane, or two lanes and a longer bar above it, a single appointment turns a
+  week of the nine-day trip into "+1 +1 +1 +2 +1 +1 +1". The alternative is to break the bar around
+  the crowded day, so that an item could have several segments in a row.
 - **Can a priority outrank length?** SPEC.md says "long bars first" and doesn't say what priorities
-  do. Here length decides, and priority settles ties. So the nine-day trip is never pushed out by
-  appointments, but an urgent appointment can be hidden behind unimportant long bars.
+  do. Here length decides, and priority settles ties. So appointments never take a lane from the
+  nine-day trip, but an urgent appointment can be hidden behind unimportant long bars.
+- **Is a bar as long as its item, or as what shows of it?** Here it's the whole item, hidden days
+  and all. So with weekends hidden, Friday to Sunday shows as one day, and still goes before
+  Thursday to Friday.
 - **Should "long bars first" give way when another order would hide nothing?** In two lanes, bars
   over cells 0–2 and 4–6 both take the top lane. Bars over 2–3 and 3–4 then collide in the last lane
   and are counted, though no cell has more than two items. Here long bars always go first.

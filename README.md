@@ -53,7 +53,8 @@ into cells and prints a whole month. Build it with `stet build demo/main.stet -o
   and four show as two bars and "+2". Draw a count in the last lane of each cell whose `hidden`
   isn't empty. If there's no limit on lanes, pass `Int.max_value()`.
 - **Whole bars.** In each row, a bar is either shown whole or counted in every cell that it covers.
-  So a quiet day can say "+1" for a bar that was crowded out on another day.
+  So a quiet day can say "+1" for a bar that was crowded out on another day. That can happen to any
+  bar that needs the last lane, however long it is, and with `lanes: 1`, to any that meets another.
 - **Hidden days.** `hidden_columns: [5, 6]` leaves those places out of every row, and the other
   columns close up. `hidden_cells` leaves single cells blank, and a bar passes over a blank but
   never ends on one. An item that covers only hidden days, or is outside the grid, doesn't appear.

@@ -236,3 +236,22 @@ test "long bars go first even where another order would hide nothing" {
     | .  . +1 +2 +1  .  . |
     """
 }
+
+// NOTES.md asks whether this should change.
+test "one appointment hides a whole week of a trip that's in the last lane" {
+  expect picture([item(0, 8), item(3, 3)], Grid { cell_count: 7, lanes: 1 })
+    == "|+1 +1 +1 +2 +1 +1 +1 |"
+  expect picture([item(0, 8), item(3, 3), item(0, 13)], Grid { cell_count: 7, lanes: 2 }) == """
+    | c  c  c  c  c  c  c>|
+    |+1 +1 +1 +2 +1 +1 +1 |
+    """
+}
+
+// NOTES.md asks whether this should change.
+test "days that don't show count toward an item's length" {
+  items = [item(4, 6), item(3, 4), item(4, 4)]
+  expect picture(items, Grid { cell_count: 7, lanes: 2, hidden_columns: [5, 6] }) == """
+    | .  .  .  .  a>|
+    | .  .  . +1 +2 |
+    """
+}
