@@ -57,9 +57,13 @@ fn lay_out_row(items: [Item], queue: [Int], take cells: List<Cell>, lane_count: 
 
   pieces = cut(items, queue, cells)
   proof longer_items_do_not_fit_inside(pieces, items, cells)
-  assigned = lanes.assign(pieces.spans, cells.size, lane_count)
-  segments = segments_of(items, pieces, assigned, cells)
-  list_hidden(pieces, assigned, edit cells)
+
+  // Whole bars get the lanes above the last. The pieces that are left share that one, cell by cell.
+  last_lane = lane_count - 1
+  assigned = lanes.assign(pieces.spans, cells.size, last_lane)
+  crowded = lanes.find_crowded(pieces.spans, cells.size, assigned)
+  segments = segments_of(items, pieces, assigned, crowded, last_lane, cells)
+  list_hidden(pieces, assigned, crowded, edit cells)
   row = Row { cells, segments }
   proof row_keeps_the_rules(row, items, pieces, assigned, lane_count)
   row
@@ -90,9 +94,17 @@ fn cut(items: [Item], queue: [Int], cells: [Cell]) -> Pieces {
   pieces
 }
 
-fn segments_of(items: [Item], pieces: Pieces, assigned: [Int?], cells: [Cell]) -> List<Segment> {
+// A piece that got a lane is drawn whole. Any other is drawn in the last lane, around its counts.
+fn segments_of(
+  items: [Item],
+  pieces: Pieces,
+  assigned: [Int?],
+  crowded: [Bool],
+  last_lane: Int,
+  cells: [Cell],
+) -> List<Segment> {
   proved require pieces.match_items(items, cells) and assigned.size == pieces.spans.size
-  proved require are_in_order(cells)
+  proved require are_in_order(cells) and crowded.size == cells.size
 
   claim are_drawn(result, items, pieces, assigned, cells, assigned.size)
 
@@ -100,28 +112,40 @@ fn segments_of(items: [Item], pieces: Pieces, assigned: [Int?], cells: [Cell]) -
   for at, span in pieces.spans {
     invariant are_drawn(segments, items, pieces, assigned, cells, at)
 
-    lane = assigned[at] else continue
     index = pieces.owners[at]
-    first = cells[span.start]
-    last = cells[span.end - 1]
-    segments.push(Segment {
-      item: index,
-      lane,
-      first: first.number,
-      last: last.number,
-      column: first.column,
-      width: last.column - first.column + 1,
-      continues_before: items[index].first < first.number,
-      continues_after: items[index].last > last.number,
-    })
+    if assigned[at] is some(lane) {
+      segments.push(segment_of(items, index, lane, span, cells))
+    } else {
+      for clear in lanes.clear_parts(span, crowded) {
+        segments.push(segment_of(items, index, last_lane, clear, cells))
+      }
+    }
   }
 
   segments
 }
 
-// Adds the owner of each piece that got no lane to the cells that the piece covers.
-fn list_hidden(pieces: Pieces, assigned: [Int?], edit cells: [Cell]) {
+fn segment_of(items: [Item], index: Int, lane: Int, span: Span, cells: [Cell]) -> Segment {
+  proved require 0 <= index < items.size and span.end <= cells.size and are_in_order(cells)
+
+  first = cells[span.start]
+  last = cells[span.end - 1]
+  Segment {
+    item: index,
+    lane,
+    first: first.number,
+    last: last.number,
+    column: first.column,
+    width: last.column - first.column + 1,
+    continues_before: items[index].first < first.number,
+    continues_after: items[index].last > last.number,
+  }
+}
+
+// Adds the owner of each piece that got no lane to the crowded cells that the piece covers.
+fn list_hidden(pieces: Pieces, assigned: [Int?], crowded: [Bool], edit cells: [Cell]) {
   proved require pieces.fit(cells.size) and assigned.size == pieces.spans.size
+  proved require crowded.size == cells.size
   proved require every cell in cells { cell.hidden.is_empty() }
 
   claim are_same_cells(cells, old cells)
@@ -131,7 +155,9 @@ fn list_hidden(pieces: Pieces, assigned: [Int?], edit cells: [Cell]) {
 
   for at, span in pieces.spans {
     if assigned[at] is not none { continue }
-    for place in span.start..span.end { cells[place].hidden.push(pieces.owners[at]) }
+    for place in span.start..span.end {
+      if crowded[place] { cells[place].hidden.push(pieces.owners[at]) }
+    }
   }
 }
 

@@ -10,22 +10,21 @@ pub data Span { start: Size, end: Size } where start < end
 // order, and `next` has the index of each span's next twin.
 data Twins { firsts: List<Int>, next: List<Int?> }
 
-// Returns each span's lane, from 0, or none for a span that has to be hidden. Earlier spans get
-// the first choice. The last lane stays empty wherever a span is hidden, to make room for a count.
+// Returns each span's lane, from 0, or none for a span that's left waiting because no lane has room
+// for all of it. Earlier spans get the first choice.
 pub fn assign(spans: [Span], width: Size, lane_count: Int) -> List<Int?> {
-  proved require lane_count >= 1, every span in spans { span.end <= width }
+  proved require lane_count >= 0, every span in spans { span.end <= width }
   proved require none_is_inside_a_later_one(spans)
 
   claim are_fair(spans, result, lane_count)
 
-  last_lane = lane_count - 1
   var lanes = List<Int?>.filled(spans.size, none), latest_lane = List.filled(width, -1)
 
   // Of twins that are waiting, only the first could get a lane, so the others aren't tried. That
   // leaves at most 28 contenders in a row of seven, however many spans there are.
   twins = find_twins(spans)
   var contenders = copy twins.firsts
-  for lane in 0..last_lane {
+  for lane in 0..lane_count {
     invariant lanes.size == spans.size and are_below(lanes, lane) and never_collide(spans, lanes)
     invariant keeps_turns(spans, lanes, lane) and are_contenders(contenders, spans, lanes)
 
@@ -37,7 +36,6 @@ pub fn assign(spans: [Span], width: Size, lane_count: Int) -> List<Int?> {
     contenders = heirs
   }
 
-  fill_last_lane(spans, width, last_lane, edit lanes)
   lanes
 }
 
@@ -120,19 +118,26 @@ fn fill_lane(
   }
 }
 
-// Where two waiting spans meet, one has to be hidden, and its count then takes the lane from the
-// other. So the last lane only goes to a span that no other waiting span meets.
-fn fill_last_lane(spans: [Span], width: Size, lane: Int, edit lanes: [Int?]) {
+// For each position, whether two or more waiting spans want it.
+pub fn find_crowded(spans: [Span], width: Size, lanes: [Int?]) -> List<Bool> {
   proved require lanes.size == spans.size, every span in spans { span.end <= width }
 
-  claim every i in 0..spans.size { lanes[i] == after_last_lane(spans, old lanes, i, lane) }
+  demand_of(spans, width, lanes).map(count => count >= 2)
+}
 
-  demand = demand_of(spans, width, lanes)
-  for index, span in spans {
-    if lanes[index] is not none { continue }
-    proof rival_shows_in_demand(spans, old lanes, demand, index)
-    if demand[span.start..span.end].all(count => count == 1) { lanes[index] = lane }
+// What's left of the span once the crowded positions are taken out, from left to right.
+pub fn clear_parts(span: Span, crowded: [Bool]) -> List<Span> {
+  proved require span.end <= crowded.size
+
+  var parts = List<Span>(), start = span.start
+  for at in span.start..span.end {
+    if not crowded[at] { continue }
+    if start < at { parts.push(Span { start, end: at }) }
+    start = at + 1
   }
+
+  if start < span.end { parts.push(Span { start, end: span.end }) }
+  parts
 }
 
 // How many waiting spans want each position.
@@ -218,13 +223,6 @@ spec fn only_adds(before: [Int?], after: [Int?], lane: Int, contenders: [Int]) -
   after.size == before.size and every i in 0..before.size {
     after[i] == before[i] or (before[i] is none and after[i] == lane and contenders.has(i))
   }
-}
-
-// The lane that span i has once the last lane has been given out.
-spec fn after_last_lane(spans: [Span], lanes: [Int?], i: Int, last_lane: Int) -> Int? {
-  require 0 <= i < lanes.size
-
-  if lanes[i] is none and not has_rival(spans, lanes, i) { last_lane } else { lanes[i] }
 }
 
 // Whether no span lies inside a later one without reaching either of its ends.

@@ -1,6 +1,14 @@
+fn spans_of(ends: [(Size, Size)]) -> List<Span> { ends.map(((start, end)) => Span { start, end }) }
+
 // Assigns lanes in a row of seven to spans that are written as (start, end).
 fn lanes_of(spans: [(Size, Size)], lane_count: Int) -> List<Int?> {
-  assign(spans.map(((start, end)) => Span { start, end }), 7, lane_count)
+  assign(spans_of(spans), 7, lane_count)
+}
+
+// The positions that are crowded once this many lanes have been given out.
+fn crowded_of(spans: [(Size, Size)], lane_count: Int) -> List<Int> {
+  crowded = find_crowded(spans_of(spans), 7, lanes_of(spans, lane_count))
+  List.filled_by(7, at => at).filter(at => crowded[at])
 }
 
 test "each span takes the first lane that has room for all of it" {
@@ -9,15 +17,26 @@ test "each span takes the first lane that has room for all of it" {
 
 test "a position that's exactly full hides nothing" {
   expect lanes_of([(0, 1), (0, 1), (0, 1)], 3) == [0, 1, 2]
+  expect crowded_of([(0, 1), (0, 1), (0, 1)], 2).is_empty()
 }
 
 test "one span too many also costs the span in the last lane" {
-  expect lanes_of([(0, 1), (0, 1), (0, 1), (0, 1)], 3) == [0, 1, none, none]
-  expect lanes_of([(0, 1), (0, 1), (1, 2)], 1) == [none, none, 0]
+  expect lanes_of([(0, 1), (0, 1), (0, 1), (0, 1)], 2) == [0, 1, none, none]
+  expect crowded_of([(0, 1), (0, 1), (0, 1), (0, 1)], 2) == [0]
+  expect crowded_of([(0, 1), (0, 1), (1, 2)], 0) == [0]
 }
 
-test "a hidden span needs the last lane along its whole length" {
-  expect lanes_of([(0, 7), (0, 4), (0, 1), (3, 4), (4, 5)], 2) == [0, none, none, none, 1]
+test "only the positions where waiting spans meet are crowded" {
+  expect lanes_of([(0, 7), (0, 4), (0, 1), (3, 4), (4, 5)], 1) == [0, none, none, none, none]
+  expect crowded_of([(0, 7), (0, 4), (0, 1), (3, 4), (4, 5)], 1) == [0, 3]
+}
+
+test "a span is broken around its crowded positions" {
+  crowded = [true, false, false, true, true, false, false]
+  expect clear_parts(Span { start: 0, end: 7 }, crowded) == spans_of([(1, 3), (5, 7)])
+  expect clear_parts(Span { start: 2, end: 4 }, crowded) == spans_of([(2, 3)])
+  expect clear_parts(Span { start: 5, end: 6 }, crowded) == spans_of([(5, 6)])
+  expect clear_parts(Span { start: 3, end: 5 }, crowded).is_empty()
 }
 
 test "lanes that nothing needs cost nothing" {

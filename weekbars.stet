@@ -35,12 +35,13 @@ pub data Cell {
   number: Int,
   // Where to draw it, from 0, once the hidden columns have closed up.
   column: Int,
-  // The items that cover this cell but have no bar in its row, in the order that they wanted lanes.
-  // If there are any, the grid's last lane is free here, to show their count.
+  // The items that cover this cell but aren't drawn in it, in the order that they wanted lanes.
+  // There are none, or at least two, and then the grid's last lane is free here for their count.
   hidden: List<Int> = [],
 }
 
-// The part of an item's bar that's in one row.
+// An unbroken part of an item's bar, in one row. Counts can break a bar that's in the last lane, so
+// an item may have several segments in a row, all in that lane.
 pub data Segment {
   item: Int,
   // From 0 at the top.
@@ -51,7 +52,8 @@ pub data Segment {
   // Where to draw it: from this column, across this many columns.
   column: Int,
   width: Int,
-  // Whether the item goes on past that end: in another row, on a hidden day or outside the grid.
+  // Whether the item goes on past that end: in another row, under a count, on a hidden day or
+  // outside the grid.
   continues_before: Bool,
   continues_after: Bool,
 }
@@ -60,6 +62,7 @@ pub data Row {
   // The cells that are shown, in order.
   cells: List<Cell>,
   // The bars that are visible, in the order that they wanted lanes, which isn't by lane or column.
+  // One item's segments go from left to right.
   segments: List<Segment>,
 }
 
@@ -88,8 +91,9 @@ Problem is Shown {
   }
 }
 
-// Cuts the items at the ends of rows, and gives lanes to the longest first. An item that gets no
-// lane in a row is listed as hidden in each cell that it covers there.
+// Cuts the items at the ends of rows, and gives the lanes above the last to the longest first. The
+// rest of a row's items share its last lane: where just one of them covers a cell it's drawn there,
+// and where several do, the cell lists them all as hidden.
 pub fn lay_out(items: [Item], grid: Grid) -> Layout fails Problem {
   claim terminates
   claim succeeds == (grid.is_valid() and every item in items { item.first <= item.last })

@@ -162,16 +162,16 @@ test "ties in length go to the higher priority, the earlier start and then the e
     """
 }
 
-test "a bar that loses the last lane is counted along that row, and shows again in the next" {
+test "a bar in the last lane is only counted on the day that's crowded" {
   items = [item(0, 7), item(1, 5), item(2, 2), item(0, 0)]
   grid = Grid { cell_count: 8, cells_per_row: 4, lanes: 2 }
   expect picture(items, grid) == """
     | a  a  a  a>|
-    | d +1 +2 +1 |
+    | d  b>+2 <b>|
     |<a  a  a  a |
     |<b  b  .  . |
     """
-  expect lay_out(items, grid).rows[0].cells.map(cell => cell.hidden) == [[], [1], [1, 2], [1]]
+  expect lay_out(items, grid).rows[0].cells.map(cell => cell.hidden) == [[], [], [1, 2], []]
 }
 
 test "what's on a hidden weekend takes no lane and crowds nothing out" {
@@ -228,30 +228,27 @@ test "long bars in a wide row get their lanes quickly" {
     == List.filled_by(items.size, lane => (items.size - 1 - lane, lane))
 }
 
-// NOTES.md asks whether this should change.
 test "long bars go first even where another order would hide nothing" {
   items = [item(0, 2), item(4, 6), item(2, 3), item(3, 4)]
   expect picture(items, Grid { cell_count: 7, lanes: 2 }) == """
     | a  a  a  .  b  b  b |
-    | .  . +1 +2 +1  .  . |
+    | .  .  c>+2 <d  .  . |
     """
 }
 
-// NOTES.md asks whether this should change.
-test "one appointment hides a whole week of a trip that's in the last lane" {
+test "one appointment hides just one day of a trip that's in the last lane" {
   expect picture([item(0, 8), item(3, 3)], Grid { cell_count: 7, lanes: 1 })
-    == "|+1 +1 +1 +2 +1 +1 +1 |"
+    == "| a  a  a>+2 <a  a  a>|"
   expect picture([item(0, 8), item(3, 3), item(0, 13)], Grid { cell_count: 7, lanes: 2 }) == """
     | c  c  c  c  c  c  c>|
-    |+1 +1 +1 +2 +1 +1 +1 |
+    | a  a  a>+2 <a  a  a>|
     """
 }
 
-// NOTES.md asks whether this should change.
 test "days that don't show count toward an item's length" {
   items = [item(4, 6), item(3, 4), item(4, 4)]
   expect picture(items, Grid { cell_count: 7, lanes: 2, hidden_columns: [5, 6] }) == """
     | .  .  .  .  a>|
-    | .  .  . +1 +2 |
+    | .  .  .  b>+2 |
     """
 }

@@ -1,7 +1,7 @@
 // Lays out a million items in a built program, and checks that every cell's total is right.
 // It checks the order of the lists too, since its proof takes std's sort on trust.
 import random
-import weekbars { Grid, Item }
+import weekbars { Grid, Item, Segment }
 
 data WrongTotal { cell: Int }
 data OutOfOrder { earlier: Int, later: Int }
@@ -17,6 +17,17 @@ fn check_order(items: [Item], indexes: [Int]) {
     earlier = indexes[at - 1]
     later = indexes[at]
     if precedence(items, earlier) <= precedence(items, later) { fail OutOfOrder { earlier, later } }
+  }
+}
+
+// An item can only come up again straight away, in the same lane and further to the right.
+fn check_segment_order(items: [Item], bars: [Segment]) {
+  for at in 1..bars.size {
+    earlier = bars[at - 1]
+    later = bars[at]
+    is_next_part =
+      earlier.item == later.item and earlier.lane == later.lane and earlier.last < later.first
+    if not is_next_part { check_order(items, [earlier.item, later.item]) }
   }
 }
 
@@ -39,7 +50,7 @@ fn check(name: Str, item_count: Int, longest: Int, grid: Grid) {
       unaccounted[cell.number] -= cell.hidden.size
     }
 
-    check_order(items, row.segments.map(bar => bar.item))
+    check_segment_order(items, row.segments)
     for bar in row.segments {
       for cell in bar.first..=bar.last { unaccounted[cell] -= 1 }
     }
@@ -55,6 +66,12 @@ fn main() {
     cell_count: 100_000,
     cells_per_row: 100_000,
     lanes: 50,
+  })
+
+  check("many broken bars", 20_000, 100, Grid {
+    cell_count: 1_000_000,
+    cells_per_row: 1_000_000,
+    lanes: 1,
   })
 
   check("no limit on lanes", 1_000_000, 9, Grid { cell_count: 42, lanes: Int.max_value() })

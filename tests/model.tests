@@ -1,4 +1,4 @@
-// Compares the package with a slow model that follows SPEC.md's words one item at a time, and
+// Compares the package with a slow model that follows NOTES.md's rules one item at a time, and
 // shares no code with it.
 import random
 import weekbars { Cell, Grid, Item, Layout, Row, Segment, lay_out }
@@ -20,38 +20,53 @@ fn goes_before(items: [Item], index: Int, other: Int) -> Bool {
 
 fn is_over(bar: Segment, cell: Cell) -> Bool { bar.first <= cell.number <= bar.last }
 
+fn covering(items: [Item], indexes: [Int], cell: Cell) -> List<Int> {
+  indexes.filter(index => covers(items[index], cell.number))
+}
+
+fn bar_over(items: [Item], index: Int, lane: Int, first: Cell, last: Cell) -> Segment {
+  Segment {
+    item: index,
+    lane,
+    first: first.number,
+    last: last.number,
+    column: first.column,
+    width: last.column + 1 - first.column,
+    continues_before: covers(items[index], first.number - 1),
+    continues_after: covers(items[index], last.number + 1),
+  }
+}
+
 fn model_row(items: [Item], order: [Int], take cells: List<Cell>, lanes: Int) -> Row {
-  // Stack the bars as if there were no end to the lanes.
-  var bars = List<Segment>()
+  // Stack whole bars in the lanes above the last.
+  var bars = List<Segment>(), others = List<Int>()
   for index in order {
-    item = items[index]
-    own = cells.filter(cell => covers(item, cell.number))
+    own = cells.filter(cell => covers(items[index], cell.number))
     first = own.first() else continue
-    last = own[own.size - 1]
     var lane = 0
     while bars.any(bar => bar.lane == lane and own.any(cell => is_over(bar, cell))) { lane += 1 }
-    bars.push(Segment {
-      item: index,
-      lane,
-      first: first.number,
-      last: last.number,
-      column: first.column,
-      width: last.column + 1 - first.column,
-      continues_before: covers(item, first.number - 1),
-      continues_after: covers(item, last.number + 1),
-    })
+    if lane < lanes - 1 {
+      bars.push(bar_over(items, index, lane, first, own[own.size - 1]))
+    } else {
+      others.push(index)
+    }
   }
 
-  // Drop those that don't fit, and then those that are in the way of a count.
-  crowded = cells.filter(cell => bars.any(bar => bar.lane >= lanes and is_over(bar, cell)))
-  bars.retain(bar => {
-    bar.lane < lanes - 1 or (bar.lane == lanes - 1 and not crowded.any(cell => is_over(bar, cell)))
-  })
+  // Settle the last lane for each cell, and join the neighbors that draw the same item.
+  for run in cells.chunks_by(cell => covering(items, others, cell)) {
+    if covering(items, others, run[0]) is [index] {
+      bars.push(bar_over(items, index, lanes - 1, run[0], run[run.size - 1]))
+    }
+  }
 
-  unseen = order.filter(index => not bars.any(bar => bar.item == index))
   for edit cell in cells {
-    cell.hidden = unseen.filter(index => covers(items[index], cell.number))
+    here = covering(items, others, cell)
+    if here.size >= 2 { cell.hidden = here }
   }
+
+  bars.sort_with((a, b) => {
+    if a.item == b.item { a.first < b.first } else { goes_before(items, a.item, b.item) }
+  })
 
   Row { cells, segments: bars }
 }

@@ -1,0 +1,70 @@
+// The cases that the owner gave for breaking a bar around a crowded day.
+import weekbars { Grid, Item, Row, Segment, lay_out }
+
+fn item(first: Int, last: Int, priority: Int = 0) -> Item { Item { first, last, priority } }
+
+fn letter(index: Int) -> Text { "{Char(u8(65 + index))}" }
+
+fn bar_text(bar: Segment) -> Text {
+  before = if bar.continues_before { "<" } else { "" }
+  after = if bar.continues_after { ">" } else { "" }
+  "{before}{letter(bar.item)} {bar.first}-{bar.last}{after} in {bar.lane}"
+}
+
+// A row's segments in their listed order, each with its cells and its lane, and then its counts.
+fn row_text(row: Row) -> Text {
+  counts = row.cells
+    .filter(cell => not cell.hidden.is_empty())
+    .map(cell => "{cell.number} hides {cell.hidden.map(letter).join("")}")
+  (row.segments.map(bar_text) + counts).join(", ")
+}
+
+fn rows_of(items: [Item], grid: Grid) -> List<Text> { lay_out(items, grid).rows.map(row_text) }
+
+// The first row's segments, as (column, width).
+fn columns_of(items: [Item], grid: Grid) -> List<(Int, Int)> {
+  lay_out(items, grid).rows[0].segments.map(bar => (bar.column, bar.width))
+}
+
+test "a trip is broken around an appointment" {
+  expect rows_of([item(0, 8), item(3, 3)], Grid { cell_count: 14, lanes: 1 })
+    == ["A 0-2> in 0, <A 4-6> in 0, 3 hides AB", "<A 7-8 in 0"]
+}
+
+test "a bar under a longer one is broken at each crowded day" {
+  items = [item(0, 13), item(4, 12), item(8, 8), item(10, 10), item(10, 10, priority: 1)]
+  expect rows_of(items, Grid { cell_count: 14, lanes: 2 }) == [
+    "A 0-6> in 0, B 4-6> in 1",
+    "<A 7-13 in 0, <B 7-7> in 1, <B 9-9> in 1, <B 11-12 in 1, 8 hides BC, 10 hides BED",
+  ]
+}
+
+test "two bars that meet at their ends both go on under the count" {
+  expect rows_of([item(0, 3), item(3, 5)], Grid { cell_count: 7, lanes: 1 })
+    == ["A 0-2> in 0, <B 4-5 in 0, 3 hides AB"]
+}
+
+test "an item that's crowded on all its days has no segment" {
+  expect rows_of([item(0, 6), item(2, 3)], Grid { cell_count: 7, lanes: 1 })
+    == ["A 0-1> in 0, <A 4-6 in 0, 2 hides AB, 3 hides AB"]
+}
+
+test "each segment passes over a blank cell, but doesn't end on one" {
+  items = [item(0, 6), item(4, 4)]
+  grid = Grid { cell_count: 7, lanes: 1, hidden_cells: [1, 3] }
+  expect rows_of(items, grid) == ["A 0-2> in 0, <A 5-6 in 0, 4 hides AB"]
+  expect columns_of(items, grid) == [(0, 3), (5, 2)]
+}
+
+test "items that meet only in a hidden column don't break each other" {
+  items = [item(0, 6), item(3, 3), item(5, 5)]
+  grid = Grid { cell_count: 7, lanes: 1, hidden_columns: [1, 3] }
+  expect rows_of(items, grid) == ["A 0-4> in 0, <A 6-6 in 0, 5 hides AC"]
+  expect columns_of(items, grid) == [(0, 3), (4, 1)]
+}
+
+test "a broken bar stays in the last lane, even where a higher one is free" {
+  items = [item(0, 2), item(4, 6), item(2, 3), item(3, 4)]
+  expect rows_of(items, Grid { cell_count: 7, lanes: 2 })
+    == ["A 0-2 in 0, B 4-6 in 0, C 2-2> in 1, <D 4-4 in 1, 3 hides CD"]
+}
