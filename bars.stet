@@ -115,10 +115,14 @@ fn segments_of(
     index = pieces.owners[at]
     if assigned[at] is some(lane) {
       segments.push(segment_of(items, index, lane, span, cells))
-    } else {
-      for clear in lanes.clear_parts(span, crowded) {
-        segments.push(segment_of(items, index, last_lane, clear, cells))
-      }
+      continue
+    }
+
+    // In a busy row, most pieces are wholly hidden. Skipping those saves looking up their items.
+    parts = lanes.clear_parts(span, crowded)
+    if parts.is_empty() { continue }
+    for clear in parts {
+      segments.push(segment_of(items, index, last_lane, clear, cells))
     }
   }
 
