@@ -122,6 +122,15 @@ fn fill_lane(
 pub fn find_crowded(spans: [Span], width: Size, lanes: [Int?]) -> List<Bool> {
   proved require lanes.size == spans.size, every span in spans { span.end <= width }
 
+  claim result.size == width
+  claim every at in 0..width { result[at] == is_crowded(spans, lanes, at) }
+
+  prove every at in 0..width {
+    is_crowded(spans, lanes, at) == (waiting_at(spans, lanes, at, spans.size) >= 2)
+  } by {
+    rivals_show_in_demand(spans, lanes, at, spans.size)
+  }
+
   demand_of(spans, width, lanes).map(count => count >= 2)
 }
 
@@ -129,8 +138,15 @@ pub fn find_crowded(spans: [Span], width: Size, lanes: [Int?]) -> List<Bool> {
 pub fn clear_parts(span: Span, crowded: [Bool]) -> List<Span> {
   proved require span.end <= crowded.size
 
+  claim are_clear_parts(result, span, crowded, span.end)
+
   var parts = List<Span>(), start = span.start
   for at in span.start..span.end {
+    // The parts before start are done, and the next one is clear from there to here.
+    invariant span.start <= start <= at and (start == span.start or crowded[start - 1])
+    invariant are_clear_parts(parts, span, crowded, start)
+    invariant every place in start..at { not crowded[place] }
+
     if not crowded[at] { continue }
     if start < at { parts.push(Span { start, end: at }) }
     start = at + 1
@@ -168,19 +184,7 @@ pub spec fn Span.meets(self, other: Span) -> Bool { @start < other.end and other
 pub spec fn are_fair(spans: [Span], lanes: [Int?], lane_count: Int) -> Bool {
   never_collide(spans, lanes)
     and are_below(lanes, lane_count)
-    and keeps_turns(spans, lanes, lane_count - 1)
-    and every i in 0..spans.size {
-      if lanes[i] is none {
-        has_rival(spans, lanes, i) and has_room_for_count(spans, lanes, i, lane_count - 1)
-      }
-    }
-}
-
-// Whether the last lane is empty all along span i.
-pub spec fn has_room_for_count(spans: [Span], lanes: [Int?], i: Int, last_lane: Int) -> Bool {
-  lanes.size == spans.size and 0 <= i < spans.size and every j in 0..spans.size {
-    if lanes[j] is some(lane) and lane == last_lane { not spans[i].meets(spans[j]) }
-  }
+    and keeps_turns(spans, lanes, lane_count)
 }
 
 pub spec fn are_below(lanes: [Int?], limit: Int) -> Bool {
@@ -197,11 +201,36 @@ pub spec fn never_collide(spans: [Span], lanes: [Int?]) -> Bool {
   }
 }
 
-// Whether span i meets another span that has no lane.
-pub spec fn has_rival(spans: [Span], lanes: [Int?], i: Int) -> Bool {
-  lanes.size == spans.size
-    and 0 <= i < spans.size
-    and any j in 0..spans.size { j != i and lanes[j] is none and spans[i].meets(spans[j]) }
+pub spec fn waits_at(spans: [Span], lanes: [Int?], i: Int, at: Int) -> Bool {
+  0 <= i < spans.size and i < lanes.size and lanes[i] is none and spans[i].holds(at)
+}
+
+// Whether two different spans are waiting for the position.
+pub spec fn is_crowded(spans: [Span], lanes: [Int?], at: Int) -> Bool {
+  any i in 0..spans.size {
+    waits_at(spans, lanes, i, at) and any j in 0..i { waits_at(spans, lanes, j, at) }
+  }
+}
+
+// Whether this is a stretch of the whole that has no crowded position, and couldn't be longer.
+pub spec fn Span.is_clear_part_of(self, whole: Span, crowded: [Bool]) -> Bool {
+  whole.start <= @start
+    and @end <= whole.end <= crowded.size
+    and (@start == whole.start or crowded[@start - 1])
+    and (@end == whole.end or crowded[@end])
+    and every at in @start..@end { not crowded[at] }
+}
+
+// Whether these are all the span's clear parts before the position `end`, from left to right.
+pub spec fn are_clear_parts(parts: [Span], span: Span, crowded: [Bool], end: Int) -> Bool {
+  end <= crowded.size
+    and (every clear in parts { clear.is_clear_part_of(span, crowded) and clear.end <= end })
+    and (every i in 0..parts.size {
+      every j in 0..i { parts[j].end <= parts[i].start }
+    })
+    and every at in span.start..end {
+      crowded[at] or any clear in parts { clear.holds(at) }
+    }
 }
 
 // Whether span i meets an earlier span that has the lane.

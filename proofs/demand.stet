@@ -1,10 +1,6 @@
-// Shows that counting the demand for each position finds the spans that have a rival.
+// Shows that counting the demand for each position finds those that are crowded.
 
 part of lanes
-
-spec fn waits_at(spans: [Span], lanes: [Int?], i: Int, at: Int) -> Bool {
-  0 <= i < spans.size and i < lanes.size and lanes[i] is none and spans[i].holds(at)
-}
 
 // How many of the first n spans are waiting for the position.
 spec fn waiting_at(spans: [Span], lanes: [Int?], at: Int, n: Int) -> Int {
@@ -15,17 +11,10 @@ spec fn waiting_at(spans: [Span], lanes: [Int?], at: Int, n: Int) -> Int {
   waiting_at(spans, lanes, at, n - 1) + Int(waits_at(spans, lanes, n - 1, at))
 }
 
-proof fn rival_shows_in_demand(spans: [Span], lanes: [Int?], demand: [Int], i: Int) {
-  require lanes.size == spans.size and 0 <= i < spans.size and lanes[i] is none
-  require spans[i].end <= demand.size
-  require every at in 0..demand.size { demand[at] == waiting_at(spans, lanes, at, spans.size) }
-
-  claim has_rival(spans, lanes, i) == any at in spans[i].start..spans[i].end { demand[at] != 1 }
-
-  prove every j in 0..spans.size {
-    if j != i and lanes[j] is none and spans[i].meets(spans[j]) {
-      waits_at(spans, lanes, j, max(spans[i].start, spans[j].start))
-        and demand[max(spans[i].start, spans[j].start)] != 1
-    }
+proof fn rivals_show_in_demand(spans: [Span], lanes: [Int?], at: Int, n: Int) {
+  claim (waiting_at(spans, lanes, at, n) >= 2) == any i in 0..n {
+    waits_at(spans, lanes, i, at) and any j in 0..i { waits_at(spans, lanes, j, at) }
   }
+
+  if n > 0 { rivals_show_in_demand(spans, lanes, at, n - 1) }
 }
