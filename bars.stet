@@ -6,6 +6,10 @@ part of weekbars
 // the positions spans[i].
 data Pieces { owners: List<Int>, spans: List<Span> }
 
+// How a row's lanes are shared out. Piece i is drawn whole in the lane plan.assigned[i]. The pieces
+// that have none share the last lane, which goes to a count at each position that's crowded.
+data Plan { assigned: List<Int?>, crowded: List<Bool>, last_lane: Int }
+
 // Items want lanes in the order of this key. The length is the whole item's, so a long bar keeps
 // its place in a row that holds only its last day. It's an i128 since first and last are any Ints.
 fn rank(item: Item) -> (i128, i128, Int) {
@@ -58,14 +62,14 @@ fn lay_out_row(items: [Item], queue: [Int], take cells: List<Cell>, lane_count: 
   pieces = cut(items, queue, cells)
   proof longer_items_do_not_fit_inside(pieces, items, cells)
 
-  // Whole bars get the lanes above the last. The pieces that are left share that one, cell by cell.
   last_lane = lane_count - 1
   assigned = lanes.assign(pieces.spans, cells.size, last_lane)
   crowded = lanes.find_crowded(pieces.spans, cells.size, assigned)
-  segments = segments_of(items, pieces, assigned, crowded, last_lane, cells)
-  list_hidden(pieces, assigned, crowded, edit cells)
+  plan = Plan { assigned, crowded, last_lane }
+  segments = segments_of(items, pieces, plan, cells)
+  list_hidden(pieces, plan, edit cells)
   row = Row { cells, segments }
-  proof row_keeps_the_rules(row, items, pieces, assigned, lane_count)
+  proof row_keeps_the_rules(row, items, pieces, plan, lane_count)
   row
 }
 
@@ -95,35 +99,34 @@ fn cut(items: [Item], queue: [Int], cells: [Cell]) -> Pieces {
 }
 
 // A piece that got a lane is drawn whole. Any other is drawn in the last lane, around its counts.
-fn segments_of(
-  items: [Item],
-  pieces: Pieces,
-  assigned: [Int?],
-  crowded: [Bool],
-  last_lane: Int,
-  cells: [Cell],
-) -> List<Segment> {
-  proved require pieces.match_items(items, cells) and assigned.size == pieces.spans.size
-  proved require are_in_order(cells) and crowded.size == cells.size
+fn segments_of(items: [Item], pieces: Pieces, plan: Plan, cells: [Cell]) -> List<Segment> {
+  proved require pieces.match_items(items, cells) and plan.fits(pieces, cells.size)
+  proved require are_in_order(cells)
 
-  claim are_drawn(result, items, pieces, assigned, cells, assigned.size)
+  claim are_drawn(result, items, pieces, plan, cells, pieces.spans.size)
 
   var segments = List<Segment>()
   for at, span in pieces.spans {
-    invariant are_drawn(segments, items, pieces, assigned, cells, at)
+    invariant are_drawn(segments, items, pieces, plan, cells, at)
 
     index = pieces.owners[at]
-    if assigned[at] is some(lane) {
+    spec before = segments
+    if plan.assigned[at] is some(lane) {
       segments.push(segment_of(items, index, lane, span, cells))
+      proof piece_is_drawn(before, segments, [span], items, pieces, plan, cells, at)
       continue
     }
 
     // In a busy row, most pieces are wholly hidden. Skipping those saves looking up their items.
-    parts = lanes.clear_parts(span, crowded)
+    parts = lanes.clear_parts(span, plan.crowded)
     if parts.is_empty() { continue }
-    for clear in parts {
-      segments.push(segment_of(items, index, last_lane, clear, cells))
+    for done, clear in parts {
+      invariant adds_bars(before, segments, parts[..done], index, plan.last_lane, items, cells)
+
+      segments.push(segment_of(items, index, plan.last_lane, clear, cells))
     }
+
+    proof piece_is_drawn(before, segments, parts, items, pieces, plan, cells, at)
   }
 
   segments
@@ -131,6 +134,8 @@ fn segments_of(
 
 fn segment_of(items: [Item], index: Int, lane: Int, span: Span, cells: [Cell]) -> Segment {
   proved require 0 <= index < items.size and span.end <= cells.size and are_in_order(cells)
+
+  claim result.item == index and result.lane == lane and result.spans(span, items, cells)
 
   first = cells[span.start]
   last = cells[span.end - 1]
@@ -147,20 +152,19 @@ fn segment_of(items: [Item], index: Int, lane: Int, span: Span, cells: [Cell]) -
 }
 
 // Adds the owner of each piece that got no lane to the crowded cells that the piece covers.
-fn list_hidden(pieces: Pieces, assigned: [Int?], crowded: [Bool], edit cells: [Cell]) {
-  proved require pieces.fit(cells.size) and assigned.size == pieces.spans.size
-  proved require crowded.size == cells.size
+fn list_hidden(pieces: Pieces, plan: Plan, edit cells: [Cell]) {
+  proved require plan.fits(pieces, cells.size)
   proved require every cell in cells { cell.hidden.is_empty() }
 
   claim are_same_cells(cells, old cells)
   claim every place, cell in cells {
-    cell.hidden == hidden_at(pieces, assigned, place, assigned.size)
+    cell.hidden == hidden_at(pieces, plan, place, plan.assigned.size)
   }
 
   for at, span in pieces.spans {
-    if assigned[at] is not none { continue }
+    if plan.assigned[at] is not none { continue }
     for place in span.start..span.end {
-      if crowded[place] { cells[place].hidden.push(pieces.owners[at]) }
+      if plan.crowded[place] { cells[place].hidden.push(pieces.owners[at]) }
     }
   }
 }

@@ -71,24 +71,59 @@ pub spec fn Row.fits_in(self, column_count: Int) -> Bool {
 
 pub spec fn Segment.is_over(self, cell: Cell) -> Bool { @column <= cell.column < @column + @width }
 
-// Whether the bar begins and ends on cells of the row, and is over just those that its item covers.
+// Whether the bar begins and ends on cells of the row, and is only over those that its item covers.
 pub spec fn follows_item(bar: Segment, item: Item, cells: [Cell]) -> Bool {
   bar.width >= 1
     and (any cell in cells { cell.number == bar.first and cell.column == bar.column })
     and (any cell in cells {
       cell.number == bar.last and cell.column == bar.column + bar.width - 1
     })
-    and every cell in cells { bar.is_over(cell) == item.covers(cell.number) }
+    and every cell in cells {
+      if bar.is_over(cell) { item.covers(cell.number) }
+    }
 }
 
-// Rule 1. An item has at most one segment in a row, and so one lane.
-pub spec fn bars_are_whole(row: Row, items: [Item]) -> Bool {
+// Rule 1. All of an item's segments in a row are in one lane, and only the last lane has several.
+pub spec fn bars_keep_to_one_lane(row: Row, items: [Item], lane_count: Int) -> Bool {
   (every bar in row.segments {
     0 <= bar.item < items.size and follows_item(bar, items[bar.item], row.cells)
   })
-    and every i in 0..row.segments.size {
-      every j in 0..i { row.segments[j].item != row.segments[i].item }
+    and every i, bar in row.segments {
+      every j in 0..i {
+        if row.segments[j].item == bar.item {
+          row.segments[j].lane == bar.lane and bar.lane == lane_count - 1
+        }
+      }
     }
+}
+
+// Rule 1, above the last lane.
+pub spec fn upper_bars_are_whole(row: Row, items: [Item], lane_count: Int) -> Bool {
+  every bar in row.segments {
+    0 <= bar.item < items.size and every cell in row.cells {
+      if bar.lane < lane_count - 1 { bar.is_over(cell) == items[bar.item].covers(cell.number) }
+    }
+  }
+}
+
+// Whether the bar only stops between two neighboring cells of its item if one of them hides it.
+pub spec fn only_stops_for_counts(bar: Segment, item: Item, cells: [Cell]) -> Bool {
+  every at in 1..cells.size {
+    left = cells[at - 1]
+    right = cells[at]
+    if item.covers(left.number)
+        and item.covers(right.number)
+        and bar.is_over(left) != bar.is_over(right) {
+      left.hidden.has(bar.item) or right.hidden.has(bar.item)
+    }
+  }
+}
+
+// Rule 1, in any lane.
+pub spec fn bars_are_as_long_as_they_can_be(row: Row, items: [Item]) -> Bool {
+  every bar in row.segments {
+    0 <= bar.item < items.size and only_stops_for_counts(bar, items[bar.item], row.cells)
+  }
 }
 
 pub spec fn Segment.is_apart_from(self, other: Segment) -> Bool {
@@ -131,12 +166,12 @@ pub spec fn totals_match(row: Row, items: [Item]) -> Bool {
 }
 
 // Rule 4.
-pub spec fn counts_are_real(row: Row, items: [Item]) -> Bool {
+pub spec fn counts_are_real(row: Row, items: [Item], lane_count: Int) -> Bool {
   every cell in row.cells {
-    every index in cell.hidden {
-      0 <= index < items.size
-        and items[index].covers(cell.number)
-        and every bar in row.segments { bar.item != index }
+    cell.hidden.size != 1 and every index in cell.hidden {
+      0 <= index < items.size and items[index].covers(cell.number) and every bar in row.segments {
+        if bar.item == index { bar.lane == lane_count - 1 }
+      }
     }
   }
 }
@@ -178,15 +213,9 @@ pub spec fn bars_are_as_high_as_they_can_be(row: Row, items: [Item]) -> Bool {
   }
 }
 
-// Whether the item is hidden along with another one, in some cell of the row.
-pub spec fn is_crowded_out(index: Int, row: Row) -> Bool {
-  any cell in row.cells { cell.hidden.has(index) and cell.hidden.size >= 2 }
-}
-
-// Whether the item had a rival for the last lane, and was kept from all the others.
+// Whether the item was kept from every lane but the last.
 pub spec fn had_no_room(index: Int, row: Row, items: [Item], lane_count: Int) -> Bool {
   0 <= index < items.size
-    and is_crowded_out(index, row)
     and every lane in 0..lane_count - 1 { is_kept_from(lane, index, row, items) }
 }
 
@@ -197,10 +226,14 @@ pub spec fn hidden_items_had_no_room(row: Row, items: [Item], lane_count: Int) -
   }
 }
 
+pub spec fn Segment.is_listed_before(self, other: Segment, items: [Item]) -> Bool {
+  if @item == other.item { @column < other.column } else { goes_before(@item, other.item, items) }
+}
+
 // Rule 7.
 pub spec fn lists_are_in_order(row: Row, items: [Item]) -> Bool {
   (every i, bar in row.segments {
-    every j in 0..i { goes_before(row.segments[j].item, bar.item, items) }
+    every j in 0..i { row.segments[j].is_listed_before(bar, items) }
   })
     and every cell in row.cells {
       every i, index in cell.hidden {
@@ -210,12 +243,14 @@ pub spec fn lists_are_in_order(row: Row, items: [Item]) -> Bool {
 }
 
 pub spec fn Row.keeps_the_rules(self, items: [Item], lane_count: Int) -> Bool {
-  bars_are_whole(self, items)
+  bars_keep_to_one_lane(self, items, lane_count)
+    and upper_bars_are_whole(self, items, lane_count)
+    and bars_are_as_long_as_they_can_be(self, items)
     and bars_are_apart(self, lane_count)
     and counts_have_room(self, lane_count)
     and each_item_appears_once(self, items)
     and totals_match(self, items)
-    and counts_are_real(self, items)
+    and counts_are_real(self, items, lane_count)
     and bars_are_as_high_as_they_can_be(self, items)
     and hidden_items_had_no_room(self, items, lane_count)
     and marks_are_right(self, items)

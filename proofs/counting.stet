@@ -4,7 +4,7 @@ part of weekbars
 
 proof fn hidden_at_most_once(
   pieces: Pieces,
-  assigned: [Int?],
+  plan: Plan,
   items: [Item],
   place: Int,
   n: Int,
@@ -12,16 +12,18 @@ proof fn hidden_at_most_once(
 ) {
   require is_queue(pieces.owners, items)
 
-  claim hidden_at(pieces, assigned, place, n).count_of(index) <= 1
+  claim hidden_at(pieces, plan, place, n).count_of(index) <= 1
 
   if n > 0 {
-    hidden_at_most_once(pieces, assigned, items, place, n - 1, index)
+    hidden_at_most_once(pieces, plan, items, place, n - 1, index)
   }
 }
 
 proof fn drawn_at_most_once(bars: [Segment], cell: Cell, index: Int) {
   require every i in 0..bars.size {
-    every j in 0..i { bars[j].item != bars[i].item }
+    every j in 0..i {
+      if bars[j].item == bars[i].item { bars[j].column + bars[j].width <= bars[i].column }
+    }
   }
 
   claim bars.count(bar => bar.item == index and bar.is_over(cell))
@@ -34,11 +36,11 @@ proof fn item_appears_once(
   row: Row,
   items: [Item],
   pieces: Pieces,
-  assigned: [Int?],
+  plan: Plan,
   place: Int,
   index: Int,
 ) {
-  require is_made_from(row, items, pieces, assigned)
+  require is_made_from(row, items, pieces, plan)
   require 0 <= place < row.cells.size and 0 <= index < items.size
 
   spec cell = row.cells[place]
@@ -48,7 +50,7 @@ proof fn item_appears_once(
     == Int(items[index].covers(cell.number))
 
   drawn_at_most_once(row.segments, cell, index)
-  hidden_at_most_once(pieces, assigned, items, place, assigned.size, index)
+  hidden_at_most_once(pieces, plan, items, place, plan.assigned.size, index)
   prove Int(any bar in row.segments { bar.item == index and bar.is_over(cell) })
       + Int(cell.hidden.has(index))
     == Int(items[index].covers(cell.number))
@@ -75,9 +77,9 @@ proof fn first_items_add_up(bars: [Segment], cell: Cell, items: [Item], n: Int) 
   }
 }
 
-proof fn cells_add_up(row: Row, items: [Item]) {
-  require bars_are_whole(row, items)
-    and counts_are_real(row, items)
+proof fn cells_add_up(row: Row, items: [Item], lane_count: Int) {
+  require bars_keep_to_one_lane(row, items, lane_count)
+    and counts_are_real(row, items, lane_count)
     and each_item_appears_once(row, items)
 
   claim totals_match(row, items)

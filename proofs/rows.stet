@@ -2,30 +2,37 @@
 
 part of weekbars
 
-spec fn is_made_from(row: Row, items: [Item], pieces: Pieces, assigned: [Int?]) -> Bool {
+spec fn is_made_from(row: Row, items: [Item], pieces: Pieces, plan: Plan) -> Bool {
   are_in_order(row.cells)
-    and assigned.size == pieces.spans.size
+    and plan.fits(pieces, row.cells.size)
     and pieces.match_items(items, row.cells)
     and has_all(pieces.owners, items, row.cells)
-    and are_drawn(row.segments, items, pieces, assigned, row.cells, assigned.size)
+    and are_drawn(row.segments, items, pieces, plan, row.cells, plan.assigned.size)
     and every place, cell in row.cells {
-      cell.hidden == hidden_at(pieces, assigned, place, assigned.size)
+      cell.hidden == hidden_at(pieces, plan, place, plan.assigned.size)
     }
 }
 
-proof fn row_keeps_the_rules(
-  row: Row,
-  items: [Item],
-  pieces: Pieces,
-  assigned: [Int?],
-  lane_count: Int,
-) {
-  require is_made_from(row, items, pieces, assigned)
-    and lanes.are_fair(pieces.spans, assigned, lane_count)
+spec fn Plan.is_fair(self, pieces: Pieces, lane_count: Int) -> Bool {
+  @last_lane == lane_count - 1
+    and @last_lane >= 0
+    and lanes.are_fair(pieces.spans, @assigned, @last_lane)
+    and every place, is_crowded in @crowded {
+      is_crowded == lanes.is_crowded(pieces.spans, @assigned, place)
+    }
+}
+
+proof fn row_keeps_the_rules(row: Row, items: [Item], pieces: Pieces, plan: Plan, lane_count: Int) {
+  require is_made_from(row, items, pieces, plan) and plan.is_fair(pieces, lane_count)
 
   claim row.keeps_the_rules(items, lane_count)
 
-  prove counts_have_room(row, lane_count)
+  prove bars_keep_to_one_lane(row, items, lane_count)
+  prove upper_bars_are_whole(row, items, lane_count)
+  prove bars_are_as_long_as_they_can_be(row, items)
+
+  bars_never_meet(row, items, pieces, plan, lane_count)
+  counts_stand_for_rivals(row, items, pieces, plan, lane_count)
   prove every place, cell in row.cells {
     every index, item in items {
       row.segments.count(bar => bar.item == index and bar.is_over(cell))
@@ -33,72 +40,96 @@ proof fn row_keeps_the_rules(
         == Int(item.covers(cell.number))
     }
   } by {
-    item_appears_once(row, items, pieces, assigned, place, index)
+    item_appears_once(row, items, pieces, plan, place, index)
   }
 
-  cells_add_up(row, items)
+  cells_add_up(row, items, lane_count)
   prove every place, cell in row.cells { is_queue(cell.hidden, items) } by {
-    hidden_keep_their_order(pieces, assigned, items, place, assigned.size)
+    hidden_keep_their_order(pieces, plan, items, place, plan.assigned.size)
   }
 
-  prove bars_are_as_high_as_they_can_be(row, items)
-  prove every at in 0..assigned.size {
-    if assigned[at] is none { had_no_room(pieces.owners[at], row, items, lane_count) }
-  } by {
-    piece_had_no_room(row, items, pieces, assigned, lane_count, at)
-  }
+  lanes_are_taken_in_turn(row, items, pieces, plan, lane_count)
 }
 
-proof fn hidden_keep_their_order(
-  pieces: Pieces,
-  assigned: [Int?],
-  items: [Item],
-  place: Int,
-  n: Int,
-) {
+proof fn hidden_keep_their_order(pieces: Pieces, plan: Plan, items: [Item], place: Int, n: Int) {
   require is_queue(pieces.owners, items)
 
-  claim is_queue(hidden_at(pieces, assigned, place, n), items)
+  claim is_queue(hidden_at(pieces, plan, place, n), items)
 
-  if n > 0 {
-    hidden_keep_their_order(pieces, assigned, items, place, n - 1)
+  if n > 0 { hidden_keep_their_order(pieces, plan, items, place, n - 1) }
+}
+
+proof fn bars_never_meet(row: Row, items: [Item], pieces: Pieces, plan: Plan, lane_count: Int) {
+  require is_made_from(row, items, pieces, plan) and plan.is_fair(pieces, lane_count)
+
+  claim bars_are_apart(row, lane_count)
+
+  // Of two bars that overlapped, one would be over the other's first cell.
+  prove every i, bar in row.segments {
+    every j in 0..i {
+      every cell in row.cells {
+        if bar.lane == row.segments[j].lane {
+          not (bar.is_over(cell) and row.segments[j].is_over(cell))
+        }
+      }
+    }
   }
 }
 
-proof fn piece_had_no_room(
+proof fn counts_stand_for_rivals(
   row: Row,
   items: [Item],
   pieces: Pieces,
-  assigned: [Int?],
+  plan: Plan,
   lane_count: Int,
-  at: Int,
 ) {
-  require is_made_from(row, items, pieces, assigned)
-    and lanes.are_fair(pieces.spans, assigned, lane_count)
-  require 0 <= at < assigned.size and assigned[at] is none
+  require is_made_from(row, items, pieces, plan) and plan.is_fair(pieces, lane_count)
 
-  claim had_no_room(pieces.owners[at], row, items, lane_count)
+  claim counts_have_room(row, lane_count)
+  claim counts_are_real(row, items, lane_count)
+
+  prove every place, cell in row.cells {
+    if cell.hidden.size > 0 { plan.crowded[place] }
+  }
+
+  prove every place, cell in row.cells {
+    if plan.crowded[place] { cell.hidden.size >= 2 }
+  }
+}
+
+proof fn lanes_are_taken_in_turn(
+  row: Row,
+  items: [Item],
+  pieces: Pieces,
+  plan: Plan,
+  lane_count: Int,
+) {
+  require is_made_from(row, items, pieces, plan) and plan.is_fair(pieces, lane_count)
+
+  claim bars_are_as_high_as_they_can_be(row, items)
+  claim hidden_items_had_no_room(row, items, lane_count)
 
   spec spans = pieces.spans
 
-  // In each lane but the last, it meets an earlier span, which starts under it or covers its start.
-  prove every lane in 0..lane_count - 1 { is_kept_from(lane, pieces.owners[at], row, items) } by {
+  // In each lane above its own, a piece meets an earlier one, which starts under it or covers its
+  // start.
+  prove every at in 0..spans.size {
+    every lane in 0..(plan.assigned[at] else plan.last_lane) {
+      is_kept_from(lane, pieces.owners[at], row, items)
+    }
+  } by {
+    prove lanes.is_blocked(spans, plan.assigned, at, lane)
     prove every earlier in 0..at {
-      if assigned[earlier] is some(held) and held == lane and spans[at].meets(spans[earlier]) {
+      if plan.assigned[earlier] is some(held) and held == lane and spans[at].meets(spans[earlier]) {
         is_kept_from(lane, pieces.owners[at], row, items)
       }
     } by {
       spec place = max(spans[at].start, spans[earlier].start)
       prove items[pieces.owners[at]].covers(row.cells[place].number)
+      prove shows(pieces, plan, earlier, place)
+      prove every bar in row.segments {
+        if bar.item == pieces.owners[earlier] { bar.lane == lane }
+      }
     }
-  }
-
-  prove every rival in 0..assigned.size {
-    if rival != at and assigned[rival] is none and spans[at].meets(spans[rival]) {
-      is_crowded_out(pieces.owners[at], row)
-    }
-  } by {
-    spec place = max(spans[at].start, spans[rival].start)
-    prove hides(pieces, assigned, at, place) and hides(pieces, assigned, rival, place)
   }
 }

@@ -58,77 +58,128 @@ proof fn longer_items_do_not_fit_inside(pieces: Pieces, items: [Item], cells: [C
   }
 }
 
-// Whether the bar is the one for piece number at.
+// Whether the bar is over just the cells at the span's positions, and is marked to suit its item.
+spec fn Segment.spans(self, span: Span, items: [Item], cells: [Cell]) -> Bool {
+  if not (span.end <= cells.size and 0 <= @item < items.size) { return false }
+  first = cells[span.start]
+  last = cells[span.end - 1]
+  @first == first.number
+    and @last == last.number
+    and @column == first.column
+    and @column + @width - 1 == last.column
+    and @continues_before == (items[@item].first < @first)
+    and @continues_after == (@last < items[@item].last)
+    and every place, cell in cells { @is_over(cell) == span.holds(place) }
+}
+
+spec fn Plan.fits(self, pieces: Pieces, width: Int) -> Bool {
+  pieces.fit(width) and @assigned.size == pieces.spans.size and @crowded.size == width
+}
+
+// Whether piece number at is drawn at this place.
+spec fn shows(pieces: Pieces, plan: Plan, at: Int, place: Int) -> Bool {
+  0 <= at < pieces.spans.size
+    and pieces.spans[at].holds(place)
+    and not hides(pieces, plan, at, place)
+}
+
+// Whether the bar is one of those for piece number at.
 spec fn draws(
   bar: Segment,
   at: Int,
   items: [Item],
   pieces: Pieces,
-  assigned: [Int?],
+  plan: Plan,
   cells: [Cell],
 ) -> Bool {
-  if not (0 <= at < assigned.size and at < pieces.spans.size and at < pieces.owners.size) {
-    return false
-  }
-
-  span = pieces.spans[at]
-  if not (span.end <= cells.size and 0 <= bar.item < items.size) { return false }
-  first = cells[span.start]
-  last = cells[span.end - 1]
-  bar.item == pieces.owners[at]
-    and assigned[at] == bar.lane
-    and bar.first == first.number
-    and bar.last == last.number
-    and bar.column == first.column
-    and bar.column + bar.width - 1 == last.column
+  0 <= at < plan.assigned.size
+    and at < pieces.owners.size
+    and bar.item == pieces.owners[at]
+    and bar.lane == (plan.assigned[at] else plan.last_lane)
+    and 0 <= bar.item < items.size
+    and follows_item(bar, items[bar.item], cells)
     and bar.continues_before == (items[bar.item].first < bar.first)
     and bar.continues_after == (bar.last < items[bar.item].last)
+    and is_over_a_run(bar, at, pieces, plan, cells)
 }
 
-// Whether there's one bar for each of the first n pieces that has a lane, in order, and no other.
+// Whether the bar is only over places that show the piece, and doesn't stop between two of them.
+// A piece that has a lane is drawn whole.
+spec fn is_over_a_run(bar: Segment, at: Int, pieces: Pieces, plan: Plan, cells: [Cell]) -> Bool {
+  0 <= at < plan.assigned.size
+    and (every place, cell in cells {
+      if plan.assigned[at] is none {
+        if bar.is_over(cell) { shows(pieces, plan, at, place) }
+      } else {
+        bar.is_over(cell) == shows(pieces, plan, at, place)
+      }
+    })
+    and every place in 1..cells.size {
+      if shows(pieces, plan, at, place - 1) and shows(pieces, plan, at, place) {
+        bar.is_over(cells[place - 1]) == bar.is_over(cells[place])
+      }
+    }
+}
+
+// Whether the bars go in their items' order. Only the last lane has several for one item, and each
+// of those ends before the next begins.
+spec fn are_in_turn(bars: [Segment], items: [Item], last_lane: Int) -> Bool {
+  every i, bar in bars {
+    every j in 0..i {
+      if bars[j].item == bar.item {
+        bars[j].column + bars[j].width <= bar.column
+          and bars[j].lane == last_lane
+          and bar.lane == last_lane
+      } else {
+        goes_before(bars[j].item, bar.item, items)
+      }
+    }
+  }
+}
+
+// Whether there are bars, in order, wherever the first n pieces show, and no others.
 spec fn are_drawn(
   bars: [Segment],
   items: [Item],
   pieces: Pieces,
-  assigned: [Int?],
+  plan: Plan,
   cells: [Cell],
   n: Int,
 ) -> Bool {
-  n <= assigned.size
+  n <= pieces.owners.size
     and (every bar in bars {
-      any at in 0..n { draws(bar, at, items, pieces, assigned, cells) }
+      any at in 0..n { draws(bar, at, items, pieces, plan, cells) }
     })
     and (every at in 0..n {
-      if assigned[at] is not none {
-        any bar in bars { draws(bar, at, items, pieces, assigned, cells) }
+      every place, cell in cells {
+        if shows(pieces, plan, at, place) {
+          any bar in bars { bar.item == pieces.owners[at] and bar.is_over(cell) }
+        }
       }
     })
-    and every i in 0..bars.size {
-      every j in 0..i { goes_before(bars[j].item, bars[i].item, items) }
-    }
+    and are_in_turn(bars, items, plan.last_lane)
 }
 
-spec fn hides(pieces: Pieces, assigned: [Int?], at: Int, place: Int) -> Bool {
-  0 <= at < assigned.size
-    and at < pieces.spans.size
+spec fn hides(pieces: Pieces, plan: Plan, at: Int, place: Int) -> Bool {
+  lanes.waits_at(pieces.spans, plan.assigned, at, place)
     and at < pieces.owners.size
-    and assigned[at] is none
-    and pieces.spans[at].holds(place)
+    and place < plan.crowded.size
+    and plan.crowded[place]
 }
 
 // The owners of those of the first n pieces that are hidden at this place.
-spec fn hidden_at(pieces: Pieces, assigned: [Int?], place: Int, n: Int) -> [Int] {
+spec fn hidden_at(pieces: Pieces, plan: Plan, place: Int, n: Int) -> [Int] {
   claim every at in 0..n {
-    if hides(pieces, assigned, at, place) { result.has(pieces.owners[at]) }
+    if hides(pieces, plan, at, place) { result.has(pieces.owners[at]) }
   }
 
   claim every index in result {
     any at in 0..n {
-      hides(pieces, assigned, at, place) and pieces.owners[at] == index
+      hides(pieces, plan, at, place) and pieces.owners[at] == index
     }
   }
 
   if n <= 0 { return [] }
-  before = hidden_at(pieces, assigned, place, n - 1)
-  if hides(pieces, assigned, n - 1, place) { before + [pieces.owners[n - 1]] } else { before }
+  before = hidden_at(pieces, plan, place, n - 1)
+  if hides(pieces, plan, n - 1, place) { before + [pieces.owners[n - 1]] } else { before }
 }

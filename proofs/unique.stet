@@ -26,14 +26,15 @@ proof fn is_shown_or_hidden(row: Row, items: [Item], index: Int, place: Int) {
 }
 
 proof fn shares_no_lane(row: Row, items: [Item], lane_count: Int, index: Int, lane: Int) {
-  require bars_are_whole(row, items) and bars_are_apart(row, lane_count)
-  require has_lane(row, index, lane)
+  require upper_bars_are_whole(row, items, lane_count) and bars_are_apart(row, lane_count)
+  require has_lane(row, index, lane) and lane < lane_count - 1
 
   claim not is_kept_from(lane, index, row, items)
 }
 
-proof fn is_kept_from_both(a: Row, b: Row, items: [Item], index: Int, lane: Int) {
-  require are_same_cells(a.cells, b.cells) and bars_are_whole(a, items) and bars_are_whole(b, items)
+proof fn is_kept_from_both(a: Row, b: Row, items: [Item], lane_count: Int, index: Int, lane: Int) {
+  require are_same_cells(a.cells, b.cells) and lane < lane_count - 1
+  require upper_bars_are_whole(a, items, lane_count) and upper_bars_are_whole(b, items, lane_count)
   require every bar in a.segments {
     if bar.lane == lane and goes_before(bar.item, index, items) { has_lane(b, bar.item, lane) }
   }
@@ -61,7 +62,7 @@ proof fn upper_lanes_agree(a: Row, b: Row, items: [Item], lane_count: Int, index
   }
 
   shares_no_lane(a, items, lane_count, index, lane)
-  is_kept_from_both(b, a, items, index, lane)
+  is_kept_from_both(b, a, items, lane_count, index, lane)
   prove every place, cell in b.cells {
     if items[index].covers(cell.number) { has_lane(b, index, lane) }
   } by {
@@ -85,7 +86,7 @@ proof fn bar_is_not_hidden(a: Row, b: Row, items: [Item], lane_count: Int, index
     if bar.lane < lane_count - 1 { has_lane(b, bar.item, bar.lane) }
   }
 
-  claim not is_crowded_out(index, b)
+  claim every cell in b.cells { not cell.hidden.has(index) }
 
   prove every place, cell in b.cells {
     if cell.hidden.has(index) {
