@@ -1,4 +1,5 @@
-// Shows that two rows which keep the rules have the same lanes, and so are the same.
+// Shows that two rows which keep the rules have the same upper lanes, then the same counts, and
+// then the same bars.
 
 part of weekbars
 
@@ -79,72 +80,141 @@ proof fn earlier_turn(other: Int, index: Int, items: [Item]) {
   claim if goes_before(other, index, items) { turn(other, items) < turn(index, items) }
 }
 
-// An item that has the last lane in one row has no rival for it in the other.
-proof fn bar_is_not_hidden(a: Row, b: Row, items: [Item], lane_count: Int, index: Int) {
-  require are_both_right(a, b, items, lane_count) and has_lane(a, index, lane_count - 1)
-  require every bar in a.segments {
+// Whether each item that has a lane above the last in row a has it in row b.
+spec fn passes_on_upper_lanes(a: Row, b: Row, lane_count: Int) -> Bool {
+  every bar in a.segments {
     if bar.lane < lane_count - 1 { has_lane(b, bar.item, bar.lane) }
-  }
-
-  claim every cell in b.cells { not cell.hidden.has(index) }
-
-  prove every place, cell in b.cells {
-    if cell.hidden.has(index) {
-      every other in cell.hidden { other == index }
-    }
-  } by {
-    prove a.cells[place].hidden.size == 0
-    prove every other in cell.hidden { other == index } by {
-      is_shown_or_hidden(a, items, other, place)
-      prove has_lane(a, other, lane_count - 1)
-    }
   }
 }
 
-proof fn lanes_agree(a: Row, b: Row, items: [Item], lane_count: Int) {
+proof fn all_upper_lanes_agree(a: Row, b: Row, items: [Item], lane_count: Int) {
   require are_both_right(a, b, items, lane_count)
 
-  claim every bar in a.segments { has_lane(b, bar.item, bar.lane) }
-
-  prove every bar in a.segments {
+  claim every bar in a.segments {
     if bar.lane < lane_count - 1 { has_lane(b, bar.item, bar.lane) }
   } by {
     upper_lanes_agree(a, b, items, lane_count, bar.item, bar.lane)
   }
+}
 
-  prove every bar in b.segments {
-    if bar.lane < lane_count - 1 { has_lane(a, bar.item, bar.lane) }
+// If row b drew the item there, it would have no count, and so would draw the item's rival there
+// too.
+proof fn is_hidden_in_both(a: Row, b: Row, items: [Item], lane_count: Int, place: Int, index: Int) {
+  require are_both_right(a, b, items, lane_count) and passes_on_upper_lanes(b, a, lane_count)
+  require 0 <= place < a.cells.size and a.cells[place].hidden.has(index)
+
+  claim b.cells[place].hidden.has(index)
+
+  spec hidden = a.cells[place].hidden
+  spec cell = b.cells[place]
+
+  prove every other in hidden {
+    cell.hidden.has(other) or any bar in b.segments {
+      bar.item == other and bar.is_over(cell) and bar.lane == lane_count - 1
+    }
   } by {
-    upper_lanes_agree(b, a, items, lane_count, bar.item, bar.lane)
+    is_shown_or_hidden(b, items, other, place)
   }
 
-  prove every bar in a.segments {
-    if bar.lane == lane_count - 1 { has_lane(b, bar.item, bar.lane) }
-  } by {
-    bar_is_not_hidden(a, b, items, lane_count, bar.item)
-    prove every place, cell in b.cells {
-      if items[bar.item].covers(cell.number) { has_lane(b, bar.item, bar.lane) }
-    } by {
-      is_shown_or_hidden(b, items, bar.item, place)
-    }
+  prove hidden.size >= 2 and hidden[0] != hidden[1]
+  prove cell.hidden.has(hidden[0]) or cell.hidden.has(hidden[1])
+}
+
+// Whether each item that a cell hides in row a is hidden there in row b.
+spec fn passes_on_counts(a: Row, b: Row) -> Bool {
+  a.cells.size == b.cells.size and every place, cell in a.cells {
+    every index in cell.hidden { b.cells[place].hidden.has(index) }
   }
 }
 
-proof fn contents_agree(a: Row, b: Row, items: [Item], lane_count: Int) {
-  require are_both_right(a, b, items, lane_count)
+proof fn counts_agree(a: Row, b: Row, items: [Item], lane_count: Int) {
+  require are_both_right(a, b, items, lane_count) and passes_on_upper_lanes(b, a, lane_count)
 
-  claim every bar in a.segments { b.segments.has(bar) }
-  claim every place, cell in a.cells {
-    every index in cell.hidden { b.cells[place].hidden.has(index) }
-  }
-
-  lanes_agree(a, b, items, lane_count)
-  lanes_agree(b, a, items, lane_count)
+  claim passes_on_counts(a, b)
 
   prove every place, cell in a.cells {
     every index in cell.hidden { b.cells[place].hidden.has(index) }
   } by {
-    is_shown_or_hidden(b, items, index, place)
+    is_hidden_in_both(a, b, items, lane_count, place, index)
+  }
+}
+
+proof fn is_not_both(row: Row, items: [Item], bar: Segment) {
+  require each_item_appears_once(row, items)
+    and row.segments.has(bar)
+    and 0 <= bar.item < items.size
+
+  claim every cell in row.cells {
+    if bar.is_over(cell) { not cell.hidden.has(bar.item) }
+  }
+}
+
+// A bar that's as long as it can be reaches as far as any bar of its item that it shares a cell
+// with.
+proof fn reaches_as_far(bar: Segment, other: Segment, item: Item, cells: [Cell], place: Int) {
+  require are_in_order(cells) and 0 <= place < cells.size
+  require bar.is_over(cells[place]) and other.is_over(cells[place])
+  require only_stops_for_counts(bar, item, cells) and follows_item(bar, item, cells)
+  require every cell in cells {
+    if other.is_over(cell) { item.covers(cell.number) and not cell.hidden.has(bar.item) }
+  }
+
+  claim every cell in cells {
+    if other.is_over(cell) { bar.is_over(cell) }
+  }
+
+  prove every end, last in cells {
+    if last.column == bar.column + bar.width - 1 and end + 1 < cells.size {
+      not other.is_over(cells[end + 1])
+    }
+  }
+
+  prove every start, first in cells {
+    if first.column == bar.column and start > 0 { not other.is_over(cells[start - 1]) }
+  }
+}
+
+proof fn is_inside(
+  a: Row,
+  b: Row,
+  items: [Item],
+  lane_count: Int,
+  bar: Segment,
+  other: Segment,
+  place: Int,
+) {
+  require are_both_right(a, b, items, lane_count) and passes_on_counts(b, a)
+  require a.segments.has(bar) and b.segments.has(other) and bar.item == other.item
+  require 0 <= place < a.cells.size
+    and bar.is_over(a.cells[place])
+    and other.is_over(a.cells[place])
+
+  claim other.first <= bar.first and bar.last <= other.last
+  claim other.column <= bar.column and bar.column + bar.width <= other.column + other.width
+
+  is_not_both(a, items, bar)
+  reaches_as_far(other, bar, items[bar.item], b.cells, place)
+}
+
+proof fn bars_agree(a: Row, b: Row, items: [Item], lane_count: Int, bar: Segment) {
+  require are_both_right(a, b, items, lane_count) and a.segments.has(bar)
+  require passes_on_upper_lanes(a, b, lane_count) and passes_on_upper_lanes(b, a, lane_count)
+  require passes_on_counts(a, b) and passes_on_counts(b, a)
+
+  claim b.segments.has(bar)
+
+  is_not_both(a, items, bar)
+  prove every place, cell in a.cells {
+    if bar.is_over(cell) { b.segments.has(bar) }
+  } by {
+    is_shown_or_hidden(b, items, bar.item, place)
+    prove every other in b.segments {
+      if other.item == bar.item and other.is_over(cell) { other == bar }
+    } by {
+      is_inside(a, b, items, lane_count, bar, other, place)
+      is_inside(b, a, items, lane_count, other, bar, place)
+      prove other.lane == bar.lane
+    }
   }
 }
 
@@ -153,9 +223,19 @@ proof fn rows_agree(a: Row, b: Row, items: [Item], lane_count: Int) {
 
   claim a == b
 
-  contents_agree(a, b, items, lane_count)
-  contents_agree(b, a, items, lane_count)
-  same_members_sorted(a.segments, b.segments, (x, y) => goes_before(x.item, y.item, items))
+  all_upper_lanes_agree(a, b, items, lane_count)
+  all_upper_lanes_agree(b, a, items, lane_count)
+  counts_agree(a, b, items, lane_count)
+  counts_agree(b, a, items, lane_count)
+  prove every bar in a.segments { b.segments.has(bar) } by {
+    bars_agree(a, b, items, lane_count, bar)
+  }
+
+  prove every bar in b.segments { a.segments.has(bar) } by {
+    bars_agree(b, a, items, lane_count, bar)
+  }
+
+  same_members_sorted(a.segments, b.segments, (x, y) => x.is_listed_before(y, items))
   prove every place in 0..a.cells.size { a.cells[place].hidden == b.cells[place].hidden } by {
     same_members_sorted(
       a.cells[place].hidden,
