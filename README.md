@@ -45,21 +45,25 @@ week 1, last lane, column 1: +2 (Lunch, Dentist)
 into cells and prints a whole month. Build it with `stet build demo/main.stet -o tmp/demo`.
 
 ## How it lays things out
-- **Order.** Longer items choose first, and each takes the highest lane that's free all along its
-  part of the row. Length is the whole item's, even where little of it shows. Ties go to the higher
-  priority, then the earlier first cell, then the earlier place in your list. A row's `segments`
-  and a cell's `hidden` are listed in that order too.
-- **Counts.** `lanes` includes the count's lane, so a cell's three appointments fit in three lanes,
-  and four show as two bars and "+2". Draw a count in the last lane of each cell whose `hidden`
-  isn't empty. If there's no limit on lanes, pass `Int.max_value()`.
-- **Whole bars.** In each row, a bar is either shown whole or counted in every cell that it covers.
-  So a quiet day can say "+1" for a bar that was crowded out on another day. That can happen to any
-  bar that needs the last lane, however long it is, and with `lanes: 1`, to any that meets another.
+- **Order.** Longer items choose first, and each takes the highest lane above the last that's free
+  all along its part of the row. Length is the whole item's, even where little of it shows. Ties go
+  to the higher priority, then the earlier first cell, then the earlier place in your list. A row's
+  `segments` and a cell's `hidden` are listed in that order too.
+- **Counts.** The rest of a row's items share its last lane. Where just one of them covers a cell,
+  it's drawn there. Where two or more do, the cell lists them all as `hidden`, so a count is never
+  "+1". `lanes` includes that lane, so a cell's three appointments fit in three lanes, and four show
+  as two bars and "+2". Draw a count in the last lane of each cell whose `hidden` isn't empty. If
+  there's no limit on lanes, pass `Int.max_value()`.
+- **Broken bars.** A bar in the last lane is broken around each count, so **an item can have several
+  segments in a row**, and can be drawn in some cells and hidden in others. Its segments are all in
+  that lane, even where a higher one is free, and are listed from left to right. To tell a row's
+  segments apart, use `item` and `first` together. A bar in any other lane is whole in its row.
 - **Hidden days.** `hidden_columns: [5, 6]` leaves those places out of every row, and the other
-  columns close up. `hidden_cells` leaves single cells blank, and a bar passes over a blank but
-  never ends on one. An item that covers only hidden days, or is outside the grid, doesn't appear.
+  columns close up. `hidden_cells` leaves single cells blank, and a segment passes over a blank but
+  never starts or ends on one. Items that meet only on a hidden day don't break each other. An item
+  that covers only hidden days, or is outside the grid, doesn't appear.
 - **Marks.** `continues_before` and `continues_after` say that the item goes on past that end of
-  the segment: in another row, on a hidden day or outside the grid.
+  the segment: in another row, under a count, on a hidden day or outside the grid.
 - **Refusals.** `lay_out` fails with a `Problem` for an item that ends before it starts, a negative
   `cell_count`, fewer than one lane or cell per row, or a hidden column that no row could have.
 
@@ -70,16 +74,19 @@ matters in very wide rows: 50,000 long bars in 17,000 lanes of one row take abou
 
 ## What's proved
 These hold for every input. They're the claims on `lay_out`, in the terms of [rules.stet](rules.stet).
-- An item has at most one segment in a row, so it stays in one lane there. That segment is over
-  exactly the row's shown cells that the item covers, and its marks are right.
+- All of an item's segments in a row are in one lane. Above the last lane it has just one, over
+  exactly the row's shown cells that the item covers.
+- A segment starts and ends on shown cells, is only over those that its item covers, and its marks
+  are right. It's as long as it can be: it only stops short of its item's next shown cell in the
+  row, on either side, if that cell lists the item as hidden.
 - No bar overlaps another bar or a count, and every bar is in one of the lanes that fit.
 - In every shown cell, each item that covers it is either visible or listed as hidden, exactly
   once. The visible items plus the hidden count equal the items that cover the cell.
-- A cell only lists items that cover it and have no bar in that row.
+- A count stands for at least two items. Each covers that cell, and has no higher lane in that row.
 - A bar only passes over a lane where it meets the bar of an item that goes before it, by the whole
   rule under Order, with all its tie-breaks. An item is only hidden if that keeps it from every lane
-  but the last, and it shares a cell with another hidden item.
-- `segments` and `hidden` are listed in that same order.
+  but the last.
+- `segments` and `hidden` are listed in that same order, and one item's segments from left to right.
 - The rows hold each cell that isn't a hidden day, once, in order and in the right column.
 - `column_count` is exactly the number of columns that aren't hidden, and every cell and every
   segment lies inside it.
