@@ -113,7 +113,6 @@ fn segments_of(items: [Item], pieces: Pieces, plan: Plan, cells: [Cell]) -> List
     spec before = segments
     if plan.assigned[at] is some(lane) {
       segments.push(segment_of(items, index, lane, span, cells))
-      proof piece_is_drawn(before, segments, [span], items, pieces, plan, cells, at)
       continue
     }
 
@@ -125,8 +124,6 @@ fn segments_of(items: [Item], pieces: Pieces, plan: Plan, cells: [Cell]) -> List
 
       segments.push(segment_of(items, index, plan.last_lane, clear, cells))
     }
-
-    proof piece_is_drawn(before, segments, parts, items, pieces, plan, cells, at)
   }
 
   segments

@@ -25,7 +25,10 @@ pub fn assign(spans: [Span], width: Size, lane_count: Int) -> List<Int?> {
   twins = find_twins(spans)
   var contenders = copy twins.firsts
   for lane in 0..lane_count {
+    // The lanes above this one have been given out fairly.
     invariant lanes.size == spans.size and are_below(lanes, lane) and never_collide(spans, lanes)
+
+    // Whatever still waits was blocked from all of them, and has a contender to stand for it.
     invariant keeps_turns(spans, lanes, lane) and are_contenders(contenders, spans, lanes)
 
     if contenders.is_empty() { break }
@@ -124,12 +127,6 @@ pub fn find_crowded(spans: [Span], width: Size, lanes: [Int?]) -> List<Bool> {
 
   claim result.size == width
   claim every at in 0..width { result[at] == is_crowded(spans, lanes, at) }
-
-  prove every at in 0..width {
-    is_crowded(spans, lanes, at) == (waiting_at(spans, lanes, at, spans.size) >= 2)
-  } by {
-    rivals_show_in_demand(spans, lanes, at, spans.size)
-  }
 
   demand_of(spans, width, lanes).map(count => count >= 2)
 }

@@ -6,15 +6,7 @@ must not panic
 
 import ./lanes { Span }
 
-part cells
-part bars
-part rules
-part proofs/steps
-part proofs/drawing
-part proofs/rows
-part proofs/counting
-part proofs/columns
-part proofs/unique
+part cells, bars, rules, proofs/steps, proofs/rows, proofs/counting, proofs/columns, proofs/unique
 
 // Something that covers the cells from first to last, both included. It may begin before the grid
 // or end after it. The layout refers to an item by its index in the list that it was given.

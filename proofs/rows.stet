@@ -27,9 +27,7 @@ proof fn row_keeps_the_rules(row: Row, items: [Item], pieces: Pieces, plan: Plan
 
   claim row.keeps_the_rules(items, lane_count)
 
-  prove bars_keep_to_one_lane(row, items, lane_count)
   prove upper_bars_are_whole(row, items, lane_count)
-  prove bars_are_as_long_as_they_can_be(row, items)
 
   bars_never_meet(row, items, pieces, plan, lane_count)
   counts_stand_for_rivals(row, items, pieces, plan, lane_count)
@@ -91,10 +89,6 @@ proof fn counts_stand_for_rivals(
   prove every place, cell in row.cells {
     if cell.hidden.size > 0 { plan.crowded[place] }
   }
-
-  prove every place, cell in row.cells {
-    if plan.crowded[place] { cell.hidden.size >= 2 }
-  }
 }
 
 proof fn lanes_are_taken_in_turn(
@@ -118,18 +112,13 @@ proof fn lanes_are_taken_in_turn(
       is_kept_from(lane, pieces.owners[at], row, items)
     }
   } by {
-    prove lanes.is_blocked(spans, plan.assigned, at, lane)
     prove every earlier in 0..at {
       if plan.assigned[earlier] is some(held) and held == lane and spans[at].meets(spans[earlier]) {
         is_kept_from(lane, pieces.owners[at], row, items)
       }
     } by {
       spec place = max(spans[at].start, spans[earlier].start)
-      prove items[pieces.owners[at]].covers(row.cells[place].number)
       prove shows(pieces, plan, earlier, place)
-      prove every bar in row.segments {
-        if bar.item == pieces.owners[earlier] { bar.lane == lane }
-      }
     }
   }
 }

@@ -160,6 +160,25 @@ spec fn are_drawn(
     and are_in_turn(bars, items, plan.last_lane)
 }
 
+// Whether the only change is a new bar of this item, in this lane, for each of the parts.
+spec fn adds_bars(
+  before: [Segment],
+  after: [Segment],
+  parts: [Span],
+  index: Int,
+  lane: Int,
+  items: [Item],
+  cells: [Cell],
+) -> Bool {
+  after.size == before.size + parts.size
+    and (every i, bar in before { after[i] == bar })
+    and every i in before.size..after.size {
+      after[i].item == index
+        and after[i].lane == lane
+        and after[i].spans(parts[i - before.size], items, cells)
+    }
+}
+
 spec fn hides(pieces: Pieces, plan: Plan, at: Int, place: Int) -> Bool {
   lanes.waits_at(pieces.spans, plan.assigned, at, place)
     and at < pieces.owners.size

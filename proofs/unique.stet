@@ -139,16 +139,6 @@ proof fn counts_agree(a: Row, b: Row, items: [Item], lane_count: Int) {
   }
 }
 
-proof fn is_not_both(row: Row, items: [Item], bar: Segment) {
-  require each_item_appears_once(row, items)
-    and row.segments.has(bar)
-    and 0 <= bar.item < items.size
-
-  claim every cell in row.cells {
-    if bar.is_over(cell) { not cell.hidden.has(bar.item) }
-  }
-}
-
 // A bar that's as long as it can be reaches as far as any bar of its item that it shares a cell
 // with.
 proof fn reaches_as_far(bar: Segment, other: Segment, item: Item, cells: [Cell], place: Int) {
@@ -161,16 +151,6 @@ proof fn reaches_as_far(bar: Segment, other: Segment, item: Item, cells: [Cell],
 
   claim every cell in cells {
     if other.is_over(cell) { bar.is_over(cell) }
-  }
-
-  prove every end, last in cells {
-    if last.column == bar.column + bar.width - 1 and end + 1 < cells.size {
-      not other.is_over(cells[end + 1])
-    }
-  }
-
-  prove every start, first in cells {
-    if first.column == bar.column and start > 0 { not other.is_over(cells[start - 1]) }
   }
 }
 
@@ -192,7 +172,6 @@ proof fn is_inside(
   claim other.first <= bar.first and bar.last <= other.last
   claim other.column <= bar.column and bar.column + bar.width <= other.column + other.width
 
-  is_not_both(a, items, bar)
   reaches_as_far(other, bar, items[bar.item], b.cells, place)
 }
 
@@ -203,7 +182,6 @@ proof fn bars_agree(a: Row, b: Row, items: [Item], lane_count: Int, bar: Segment
 
   claim b.segments.has(bar)
 
-  is_not_both(a, items, bar)
   prove every place, cell in a.cells {
     if bar.is_over(cell) { b.segments.has(bar) }
   } by {
@@ -213,7 +191,6 @@ proof fn bars_agree(a: Row, b: Row, items: [Item], lane_count: Int, bar: Segment
     } by {
       is_inside(a, b, items, lane_count, bar, other, place)
       is_inside(b, a, items, lane_count, other, bar, place)
-      prove other.lane == bar.lane
     }
   }
 }
@@ -231,6 +208,7 @@ proof fn rows_agree(a: Row, b: Row, items: [Item], lane_count: Int) {
     bars_agree(a, b, items, lane_count, bar)
   }
 
+  // The same goes the other way round.
   prove every bar in b.segments { a.segments.has(bar) } by {
     bars_agree(b, a, items, lane_count, bar)
   }
