@@ -10,20 +10,27 @@ None.
 2. No segment overlaps another or a count, or falls outside the lanes that fit. No segment or cell
    falls outside `column_count`.
 3. Nothing is lost or counted twice: in every shown cell, each item that covers it is either drawn
-   or listed as hidden, exactly once.
+   or listed as hidden, exactly once. The cell says exactly how many of its hidden items are pinned.
 4. A count always stands for at least two items that cover its cell, none of which has a higher lane
    in that row.
-5. Long bars come first: no bar is kept from a lane above the last by a shorter one. Ties go to the
-   higher priority, then the earlier first cell, then the earlier place in the list. Every item that
-   gets none of those lanes belongs to the last, which is settled for each shown cell: one such item
-   is drawn there, and two or more are all hidden behind a count.
+5. No item is kept from a lane above the last by one that comes after it. Long bars come first. Ties
+   go to the higher priority, then the earlier first cell, then the earlier place in the list. In a
+   row where pins go first, all the pinned items come before all the others, each group in that
+   order. Every item that gets none of those lanes belongs to the last, which is settled for each
+   shown cell: one such item is drawn there, and two or more are all hidden behind a count, pinned
+   or not.
 6. A segment is marked as continuing exactly where its item goes on beyond it, even under a count.
 7. A row's segments, and each cell's hidden items, are listed in the order of rule 5. One item's
    segments go from left to right.
+8. Pins go first in exactly the rows where a pinned item would otherwise be hidden in a shown cell,
+   even if that doesn't bring it into view, and each row says whether they did. Any other row is
+   laid out just as if nothing were pinned.
+9. A pinned item is hidden only if each lane above the last has another pinned item in its way,
+   somewhere in that row.
 
 ## Other rules
 - Length decides first, and priority only breaks its ties. So an urgent appointment can be hidden
-  under unimportant long bars.
+  under unimportant long bars, unless it's pinned.
 - Length is the whole item's, hidden days and all. So with weekends hidden, Friday to Sunday shows
   as one day, and still goes before Thursday to Friday.
 - Long bars go first, even where another order would hide less.
