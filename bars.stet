@@ -63,7 +63,7 @@ fn lay_out_row(items: [Item], queue: [Int], take cells: List<Cell>, lane_count: 
   proof longer_items_do_not_fit_inside(pieces, items, cells)
 
   last_lane = lane_count - 1
-  assigned = lanes.assign(pieces.spans, cells.size, last_lane)
+  assigned = lanes.assign(pieces.spans, 0, cells.size, last_lane)
   crowded = lanes.find_crowded(pieces.spans, cells.size, assigned)
   plan = Plan { assigned, crowded, last_lane }
   segments = segments_of(items, pieces, plan, cells)

@@ -11,10 +11,11 @@ pub data Span { start: Size, end: Size } where start < end
 data Twins { firsts: List<Int>, next: List<Int?> }
 
 // Returns each span's lane, from 0, or none for a span that's left waiting because no lane has room
-// for all of it. Earlier spans get the first choice.
-pub fn assign(spans: [Span], width: Size, lane_count: Int) -> List<Int?> {
+// for all of it. Earlier spans get the first choice. The first `leaders` of them go ahead however
+// short they are, so a leader may lie inside one of the rest.
+pub fn assign(spans: [Span], leaders: Int, width: Size, lane_count: Int) -> List<Int?> {
   proved require lane_count >= 0, every span in spans { span.end <= width }
-  proved require none_is_inside_a_later_one(spans)
+  proved require only_leaders_lie_inside(spans, leaders)
 
   claim are_fair(spans, result, lane_count)
 
@@ -33,7 +34,7 @@ pub fn assign(spans: [Span], width: Size, lane_count: Int) -> List<Int?> {
 
     if contenders.is_empty() { break }
     spec before = lanes
-    fill_lane(spans, contenders, lane, edit latest_lane, edit lanes)
+    fill_lane(spans, leaders, contenders, lane, edit latest_lane, edit lanes)
     heirs = next_contenders(contenders, twins, lanes)
     proof heirs_are_contenders(heirs, contenders, twins, spans, before, lanes, lane)
     contenders = heirs
@@ -73,12 +74,14 @@ fn next_contenders(contenders: [Int], twins: Twins, lanes: [Int?]) -> List<Int> 
 // has the lane that was last given out there.
 fn fill_lane(
   spans: [Span],
+  leaders: Int,
   contenders: [Int],
   lane: Int,
   edit latest_lane: [Int],
   edit lanes: [Int?],
 ) {
-  proved require are_contenders(contenders, spans, lanes) and none_is_inside_a_later_one(spans)
+  proved require are_contenders(contenders, spans, lanes)
+    and only_leaders_lie_inside(spans, leaders)
   proved require lane >= 0 and are_below(lanes, lane) and never_collide(spans, lanes)
   proved require every span in spans { span.end <= latest_lane.size }
   proved require every latest in latest_lane { latest < lane }
@@ -90,6 +93,8 @@ fn fill_lane(
     if lanes[i] is none { is_blocked(spans, lanes, i, lane) }
   }
 
+  // Where the leaders in this lane start. They're sorted once, when all the leaders have chosen.
+  var starts = List<Int>(), are_sorted = false
   for turn, index in contenders {
     // No two spans in a lane meet, since latest_lane marks just the positions that this one has
     // filled.
@@ -113,12 +118,29 @@ fn fill_lane(
       if lanes[i] is none { is_blocked(spans, lanes, i, lane) }
     }
 
-    // No earlier span is inside this one, so any that meets it holds one of its ends.
+    // An earlier span that meets this one either holds one of its ends, or is a leader inside it.
     span = spans[index]
     if latest_lane[span.start] == lane or latest_lane[span.end - 1] == lane { continue }
+    if index < leaders {
+      starts.push(span.start)
+    } else if not starts.is_empty() {
+      if not are_sorted { starts.sort() }
+      are_sorted = true
+      if span.holds_any(starts) { continue }
+    }
+
     lanes[index] = lane
     for at in span.start..span.end { latest_lane[at] = lane }
   }
+}
+
+// It searches the positions, since walking a long span for each lane would be far slower.
+fn Span.holds_any(self, positions: [Int]) -> Bool {
+  proved require positions.is_sorted()
+
+  claim result == any at in positions { @holds(at) }
+
+  positions.get(positions.partition_point(at => at < @start)) is some(next) and next < @end
 }
 
 // For each position, whether two or more waiting spans want it.
@@ -251,9 +273,12 @@ spec fn only_adds(before: [Int?], after: [Int?], lane: Int, contenders: [Int]) -
   }
 }
 
-// Whether no span lies inside a later one without reaching either of its ends.
-pub spec fn none_is_inside_a_later_one(spans: [Span]) -> Bool {
+// Whether a span only lies inside a later one, without reaching either of its ends, if it's a
+// leader and the later one isn't.
+pub spec fn only_leaders_lie_inside(spans: [Span], leaders: Int) -> Bool {
   every i, span in spans {
-    every j in 0..i { spans[j].start <= span.start or span.end <= spans[j].end }
+    every j in 0..i {
+      j < leaders <= i or spans[j].start <= span.start or span.end <= spans[j].end
+    }
   }
 }

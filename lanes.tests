@@ -1,8 +1,8 @@
 fn spans_of(ends: [(Size, Size)]) -> List<Span> { ends.map(((start, end)) => Span { start, end }) }
 
 // Assigns lanes in a row of seven to spans that are written as (start, end).
-fn lanes_of(spans: [(Size, Size)], lane_count: Int) -> List<Int?> {
-  assign(spans_of(spans), 7, lane_count)
+fn lanes_of(spans: [(Size, Size)], lane_count: Int, leaders: Int = 0) -> List<Int?> {
+  assign(spans_of(spans), leaders, 7, lane_count)
 }
 
 // The positions that are crowded once this many lanes have been given out.
@@ -42,4 +42,17 @@ test "a span is broken around its crowded positions" {
 test "lanes that nothing needs cost nothing" {
   expect lanes_of([(0, 2), (1, 3)], Int.max_value()) == [0, 1]
   expect lanes_of([], Int.max_value()).is_empty()
+}
+
+test "a leader keeps a longer span out of its lane, even from the middle of it" {
+  expect lanes_of([(3, 4), (0, 7), (0, 3), (4, 7)], 2, leaders: 1) == [0, 1, 0, 0]
+}
+
+test "the rest fit between leaders that chose in any order" {
+  spans: List<(Size, Size)> = [(5, 6), (1, 2), (3, 4), (0, 3), (2, 5), (4, 7), (2, 3), (6, 7)]
+  expect lanes_of(spans, 1, leaders: 3) == [0, 0, 0, none, none, none, 0, 0]
+}
+
+test "a leader is only in the way in its own lane, and its twin needn't be a leader" {
+  expect lanes_of([(0, 4), (3, 5), (4, 7), (2, 6), (3, 5)], 9, leaders: 2) == [0, 1, 0, 2, 3]
 }

@@ -50,7 +50,7 @@ spec fn Pieces.match_items(self, items: [Item], cells: [Cell]) -> Bool {
 proof fn longer_items_do_not_fit_inside(pieces: Pieces, items: [Item], cells: [Cell]) {
   require pieces.match_items(items, cells) and are_in_order(cells)
 
-  claim lanes.none_is_inside_a_later_one(pieces.spans)
+  claim lanes.only_leaders_lie_inside(pieces.spans, 0)
 
   prove every at, span in pieces.spans {
     items[pieces.owners[at]].covers(cells[span.start].number)
