@@ -3,8 +3,8 @@
 part of weekbars
 
 // The parts of items that are in one row. The item with index owners[i] covers the row's cells at
-// the positions spans[i].
-data Pieces { owners: List<Int>, spans: List<Span> }
+// the positions spans[i]. pinned[i] repeats its pin, since it's slow to look up in a busy month.
+data Pieces { owners: List<Int>, spans: List<Span>, pinned: List<Bool> }
 
 // How a row's lanes are shared out. Piece i is drawn whole in the lane plan.assigned[i]. The pieces
 // that have none share the last lane, which goes to a count at each position that's crowded.
@@ -54,7 +54,7 @@ fn queues_by_row(items: [Item], grid: Grid) -> List<List<Int>> {
 
 fn lay_out_row(items: [Item], queue: [Int], take cells: List<Cell>, lane_count: Int) -> Row {
   proved require lane_count >= 1 and is_queue(queue, items) and has_all(queue, items, cells)
-  proved require are_in_order(cells), every cell in cells { cell.hidden.is_empty() }
+  proved require are_in_order(cells), every cell in cells { cell.hides_nothing() }
 
   claim are_same_cells(result.cells, old cells)
   claim result.keeps_the_rules(items, lane_count)
@@ -79,7 +79,7 @@ fn cut(items: [Item], queue: [Int], cells: [Cell]) -> Pieces {
 
   claim result.match_items(items, cells) and has_all(result.owners, items, cells)
 
-  var pieces = Pieces { owners: [], spans: [] }
+  var pieces = Pieces { owners: [], spans: [], pinned: [] }
   for at, index in queue {
     // The pieces so far span just what their owners cover.
     invariant pieces.match_items(items, cells)
@@ -93,6 +93,7 @@ fn cut(items: [Item], queue: [Int], cells: [Cell]) -> Pieces {
     span = span_of(items[index], cells) else continue
     pieces.owners.push(index)
     pieces.spans.push(span)
+    pieces.pinned.push(items[index].pinned)
   }
 
   pieces
@@ -151,7 +152,7 @@ fn segment_of(items: [Item], index: Int, lane: Int, span: Span, cells: [Cell]) -
 // Adds the owner of each piece that got no lane to the crowded cells that the piece covers.
 fn list_hidden(pieces: Pieces, plan: Plan, edit cells: [Cell]) {
   proved require plan.fits(pieces, cells.size)
-  proved require every cell in cells { cell.hidden.is_empty() }
+  proved require every cell in cells { cell.hides_nothing() }
 
   claim are_same_cells(cells, old cells)
   claim every place, cell in cells {
@@ -161,7 +162,9 @@ fn list_hidden(pieces: Pieces, plan: Plan, edit cells: [Cell]) {
   for at, span in pieces.spans {
     if plan.assigned[at] is not none { continue }
     for place in span.start..span.end {
-      if plan.crowded[place] { cells[place].hidden.push(pieces.owners[at]) }
+      if not plan.crowded[place] { continue }
+      cells[place].hidden.push(pieces.owners[at])
+      if pieces.pinned[at] { cells[place].hidden_pins += 1 }
     }
   }
 }

@@ -27,7 +27,7 @@ fn shown_cells(grid: Grid, hidden: HiddenDays, row: Int) -> List<Cell> {
   proved require every number: Int { hidden.cells.has(number) == grid.hidden_cells.has(number) }
 
   claim are_cells_of(result, grid, row)
-  claim every cell in result { cell.hidden.is_empty() }
+  claim every cell in result { cell.hides_nothing() }
 
   start = row * grid.cells_per_row
   var cells = List<Cell>(), column = 0
@@ -38,7 +38,7 @@ fn shown_cells(grid: Grid, hidden: HiddenDays, row: Int) -> List<Cell> {
       grid.shows(row, cell.number)
         and cell.number < start + place
         and cell.column < column
-        and cell.hidden.is_empty()
+        and cell.hides_nothing()
     }
 
     invariant every number in 0..start + place {

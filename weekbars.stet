@@ -15,6 +15,8 @@ pub data Item {
   last: Int,
   // Among items of the same length, a higher priority gets a lane sooner.
   priority: Int = 0,
+  // Whether the caller needs it to stay in view.
+  pinned: Bool = false,
 }
 
 // Cells are numbered from 0, row after row. Hiding a cell doesn't renumber the others.
@@ -38,6 +40,8 @@ pub data Cell {
   // The items that cover this cell but aren't drawn in it, in the order that they wanted lanes.
   // There are none, or at least two, and then the grid's last lane is free here for their count.
   hidden: List<Int> = [],
+  // How many of those are pinned.
+  hidden_pins: Int = 0,
 }
 
 // An unbroken part of an item's bar, in one row. Counts can break a bar that's in the last lane, so

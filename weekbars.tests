@@ -5,8 +5,8 @@ fn cells_of(grid: Grid) -> List<List<(Int, Int)>> {
   lay_out([], grid).rows.map(row => row.cells.map(cell => (cell.number, cell.column)))
 }
 
-test "by default, priority is 0 and a row is a week with no hidden days" {
-  expect Item { first: 0, last: 0 }.priority == 0
+test "by default, priority is 0, nothing is pinned and a row is a week with no hidden days" {
+  expect Item { first: 0, last: 0 } == Item { first: 0, last: 0, priority: 0, pinned: false }
   expect Grid { cell_count: 1, lanes: 1 }
     == Grid { cell_count: 1, cells_per_row: 7, lanes: 1, hidden_columns: [], hidden_cells: [] }
 }

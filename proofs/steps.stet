@@ -9,6 +9,8 @@ spec fn are_same_cells(a: [Cell], b: [Cell]) -> Bool {
   }
 }
 
+spec fn Cell.hides_nothing(self) -> Bool { @hidden.is_empty() and @hidden_pins == 0 }
+
 // Whether these are indexes of different items, in the order that they choose lanes.
 spec fn is_queue(queue: [Int], items: [Item]) -> Bool {
   (every index in queue { 0 <= index < items.size }) and every i in 0..queue.size {

@@ -1,30 +1,6 @@
 // The cases that the owner gave for breaking a bar around a crowded day.
-import weekbars { Grid, Item, Row, Segment, lay_out }
-
-fn item(first: Int, last: Int, priority: Int = 0) -> Item { Item { first, last, priority } }
-
-fn letter(index: Int) -> Text { "{Char(u8(65 + index))}" }
-
-fn bar_text(bar: Segment) -> Text {
-  before = if bar.continues_before { "<" } else { "" }
-  after = if bar.continues_after { ">" } else { "" }
-  "{before}{letter(bar.item)} {bar.first}-{bar.last}{after} in {bar.lane}"
-}
-
-// A row's segments in their listed order, each with its cells and its lane, and then its counts.
-fn row_text(row: Row) -> Text {
-  counts = row.cells
-    .filter(cell => not cell.hidden.is_empty())
-    .map(cell => "{cell.number} hides {cell.hidden.map(letter).join("")}")
-  (row.segments.map(bar_text) + counts).join(", ")
-}
-
-fn rows_of(items: [Item], grid: Grid) -> List<Text> { lay_out(items, grid).rows.map(row_text) }
-
-// The first row's segments, as (column, width).
-fn columns_of(items: [Item], grid: Grid) -> List<(Int, Int)> {
-  lay_out(items, grid).rows[0].segments.map(bar => (bar.column, bar.width))
-}
+import weekbars { Grid }
+import ./notation { columns_of, item, rows_of }
 
 test "a trip is broken around an appointment" {
   expect rows_of([item(0, 8), item(3, 3)], Grid { cell_count: 14, lanes: 1 })

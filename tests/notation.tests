@@ -1,0 +1,34 @@
+// Writes items and rows much as the owner's cases do.
+import weekbars { Cell, Grid, Item, Row, Segment, lay_out }
+
+pub fn item(first: Int, last: Int, priority: Int = 0) -> Item { Item { first, last, priority } }
+
+pub fn pin(first: Int, last: Int, priority: Int = 0) -> Item {
+  Item { first, last, priority, pinned: true }
+}
+
+fn letter(index: Int) -> Text { "{Char(u8(65 + index))}" }
+
+fn bar_text(bar: Segment) -> Text {
+  before = if bar.continues_before { "<" } else { "" }
+  after = if bar.continues_after { ">" } else { "" }
+  "{before}{letter(bar.item)} {bar.first}-{bar.last}{after} in {bar.lane}"
+}
+
+fn count_text(cell: Cell) -> Text {
+  pins = if cell.hidden_pins == 0 { "" } else { " with {cell.hidden_pins} pinned" }
+  "{cell.number} hides {cell.hidden.map(letter).join("")}{pins}"
+}
+
+// A row's segments in their listed order, each with its cells and its lane, and then its counts.
+fn row_text(row: Row) -> Text {
+  counts = row.cells.filter(cell => not cell.hidden.is_empty()).map(count_text)
+  (row.segments.map(bar_text) + counts).join(", ")
+}
+
+pub fn rows_of(items: [Item], grid: Grid) -> List<Text> { lay_out(items, grid).rows.map(row_text) }
+
+// The first row's segments, as (column, width).
+pub fn columns_of(items: [Item], grid: Grid) -> List<(Int, Int)> {
+  lay_out(items, grid).rows[0].segments.map(bar => (bar.column, bar.width))
+}
