@@ -52,7 +52,27 @@ fn queues_by_row(items: [Item], grid: Grid) -> List<List<Int>> {
   queues
 }
 
-fn lay_out_row(items: [Item], queue: [Int], take cells: List<Cell>, lane_count: Int) -> Row {
+// Lays a row out in the usual order, and again with its pins first if that hides one of them.
+fn settle_row(items: [Item], queue: [Int], grid: Grid, hidden: HiddenDays, row: Int) -> Row {
+  usual = lay_out_row(items, queue, shown_cells(grid, hidden, row), grid.lanes, pins_first: false)
+  if usual.cells.all(cell => cell.hidden_pins == 0) { return usual }
+
+  reordered = with_pins_first(queue, items)
+  lay_out_row(items, reordered, shown_cells(grid, hidden, row), grid.lanes, pins_first: true)
+}
+
+// Moves the pinned items to the front, and otherwise keeps the queue's order.
+fn with_pins_first(queue: [Int], items: [Item]) -> List<Int> {
+  queue.filter(index => items[index].pinned) + queue.filter(index => not items[index].pinned)
+}
+
+fn lay_out_row(
+  items: [Item],
+  queue: [Int],
+  take cells: List<Cell>,
+  lane_count: Int,
+  pins_first: Bool,
+) -> Row {
   proved require lane_count >= 1 and is_queue(queue, items) and has_all(queue, items, cells)
   proved require are_in_order(cells), every cell in cells { cell.hides_nothing() }
 
@@ -60,15 +80,16 @@ fn lay_out_row(items: [Item], queue: [Int], take cells: List<Cell>, lane_count: 
   claim result.keeps_the_rules(items, lane_count)
 
   pieces = cut(items, queue, cells)
+  leaders = if pins_first { pieces.pinned.partition_point(pinned => pinned) } else { 0 }
   proof longer_items_do_not_fit_inside(pieces, items, cells)
 
   last_lane = lane_count - 1
-  assigned = lanes.assign(pieces.spans, 0, cells.size, last_lane)
+  assigned = lanes.assign(pieces.spans, leaders, cells.size, last_lane)
   crowded = lanes.find_crowded(pieces.spans, cells.size, assigned)
   plan = Plan { assigned, crowded, last_lane }
   segments = segments_of(items, pieces, plan, cells)
   list_hidden(pieces, plan, edit cells)
-  row = Row { cells, segments }
+  row = Row { cells, segments, pins_first }
   proof row_keeps_the_rules(row, items, pieces, plan, lane_count)
   row
 }

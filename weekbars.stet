@@ -15,7 +15,7 @@ pub data Item {
   last: Int,
   // Among items of the same length, a higher priority gets a lane sooner.
   priority: Int = 0,
-  // Whether the caller needs it to stay in view.
+  // In a row that would otherwise hide a pinned item, those that are pinned choose lanes first.
   pinned: Bool = false,
 }
 
@@ -68,6 +68,8 @@ pub data Row {
   // The bars that are visible, in the order that they wanted lanes, which isn't by lane or column.
   // One item's segments go from left to right.
   segments: List<Segment>,
+  // Whether the pinned items chose lanes before the others, because one would have been hidden.
+  pins_first: Bool = false,
 }
 
 pub data Layout {
@@ -97,7 +99,8 @@ Problem is Shown {
 
 // Cuts the items at the ends of rows, and gives the lanes above the last to the longest first. The
 // rest of a row's items share its last lane: where just one of them covers a cell it's drawn there,
-// and where several do, the cell lists them all as hidden.
+// and where several do, the cell lists them all as hidden. A row that would hide a pinned item that
+// way gives its pinned items the first choice of lanes.
 pub fn lay_out(items: [Item], grid: Grid) -> Layout fails Problem {
   claim terminates
   claim succeeds == (grid.is_valid() and every item in items { item.first <= item.last })
@@ -132,7 +135,7 @@ pub fn lay_out(items: [Item], grid: Grid) -> Layout fails Problem {
   for row, queue in queues_by_row(items, grid) {
     invariant rows.size == row and every at, done in rows { are_cells_of(done.cells, grid, at) }
 
-    rows.push(lay_out_row(items, queue, shown_cells(grid, hidden, row), grid.lanes))
+    rows.push(settle_row(items, queue, grid, hidden, row))
   }
 
   proof rows_fit(rows, items, grid)

@@ -9,9 +9,10 @@ fn covers(item: Item, number: Int) -> Bool { item.first <= number <= item.last }
 fn length(item: Item) -> i128 { i128(item.last) - item.first + 1 }
 
 // It settles every tie itself, since the package relies on std's sort to be stable.
-fn goes_before(items: [Item], index: Int, other: Int) -> Bool {
+fn goes_before(items: [Item], index: Int, other: Int, pins_first: Bool) -> Bool {
   a = items[index]
   b = items[other]
+  if pins_first and a.pinned != b.pinned { return a.pinned }
   if length(a) != length(b) { return length(a) > length(b) }
   if a.priority != b.priority { return a.priority > b.priority }
   if a.first != b.first { return a.first < b.first }
@@ -37,7 +38,10 @@ fn bar_over(items: [Item], index: Int, lane: Int, first: Cell, last: Cell) -> Se
   }
 }
 
-fn model_row(items: [Item], order: [Int], take cells: List<Cell>, lanes: Int) -> Row {
+fn row_in_order(items: [Item], take cells: List<Cell>, lanes: Int, pins_first: Bool) -> Row {
+  var order = List.filled_by(items.size, index => index)
+  order.sort_with((a, b) => goes_before(items, a, b, pins_first))
+
   // Stack whole bars in the lanes above the last.
   var bars = List<Segment>(), others = List<Int>()
   for index in order {
@@ -62,19 +66,27 @@ fn model_row(items: [Item], order: [Int], take cells: List<Cell>, lanes: Int) ->
   for edit cell in cells {
     here = covering(items, others, cell)
     if here.size >= 2 { cell.hidden = here }
+    cell.hidden_pins = cell.hidden.count(index => items[index].pinned)
   }
 
   bars.sort_with((a, b) => {
-    if a.item == b.item { a.first < b.first } else { goes_before(items, a.item, b.item) }
+    if a.item == b.item {
+      a.first < b.first
+    } else {
+      goes_before(items, a.item, b.item, pins_first)
+    }
   })
 
-  Row { cells, segments: bars }
+  Row { cells, segments: bars, pins_first }
+}
+
+fn model_row(items: [Item], cells: List<Cell>, lanes: Int) -> Row {
+  usual = row_in_order(items, cells, lanes, pins_first: false)
+  hides_a_pin = usual.cells.any(cell => cell.hidden.any(index => items[index].pinned))
+  row_in_order(items, cells, lanes, pins_first: hides_a_pin)
 }
 
 fn model(items: [Item], grid: Grid) -> Layout {
-  var order = List.filled_by(items.size, index => index)
-  order.sort_with((a, b) => goes_before(items, a, b))
-
   places = List.filled_by(grid.cells_per_row, place => place)
   columns = places.filter(place => not grid.hidden_columns.has(place))
   var rows = List<List<Cell>>()
@@ -88,7 +100,7 @@ fn model(items: [Item], grid: Grid) -> Layout {
 
   Layout {
     column_count: columns.size,
-    rows: rows.map(cells => model_row(items, order, cells, grid.lanes)),
+    rows: rows.map(cells => model_row(items, cells, grid.lanes)),
   }
 }
 
@@ -146,6 +158,25 @@ test "extreme cells and priorities agree with the model" (seed: u32) {
   }
 }
 
+test "calendars with a few, many or all items pinned agree with the model" (seed: u32) {
+  var rng = random.new(seed)
+  for one_in in [20, 10, 5, 3, 2, 1] {
+    var grid = random_grid(edit rng)
+    if rng.below(3) == 0 { grid.cells_per_row *= 4 }
+    items = List.filled_by(rng.below(40), _ => {
+      item = if rng.below(20) == 0 {
+        extreme_item(edit rng, grid.cell_count)
+      } else {
+        random_item(edit rng, grid.cell_count)
+      }
+
+      Item { ..item, pinned: rng.below(one_in) == 0 }
+    })
+
+    expect lay_out(items, grid) == model(items, grid)
+  }
+}
+
 test "with lanes to spare, calendars agree with the model and hide nothing" (seed: u32) {
   var rng = random.new(seed)
   for lanes in [50, 1 << 32, Int.max_value()] {
@@ -164,6 +195,22 @@ test "every three items over a small grid agree with the model" {
   }
 
   grid = Grid { cell_count: 5, cells_per_row: 4, lanes: each(1..4), hidden_cells: [each(-1..5)] }
+  for a in choices {
+    for b in choices {
+      for c in choices { expect lay_out([a, b, c], grid) == model([a, b, c], grid) }
+    }
+  }
+}
+
+test "every three items in a short row, pinned or not, agree with the model" {
+  var choices = List<Item>()
+  for first in 0..4 {
+    for last in first..4 {
+      choices += [Item { first, last }, Item { first, last, pinned: true }]
+    }
+  }
+
+  grid = Grid { cell_count: 4, lanes: each(1..3), hidden_cells: [each(-1..4)] }
   for a in choices {
     for b in choices {
       for c in choices { expect lay_out([a, b, c], grid) == model([a, b, c], grid) }

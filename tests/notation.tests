@@ -23,7 +23,8 @@ fn count_text(cell: Cell) -> Text {
 // A row's segments in their listed order, each with its cells and its lane, and then its counts.
 fn row_text(row: Row) -> Text {
   counts = row.cells.filter(cell => not cell.hidden.is_empty()).map(count_text)
-  (row.segments.map(bar_text) + counts).join(", ")
+  order = if row.pins_first { "pins first: " } else { "" }
+  order + (row.segments.map(bar_text) + counts).join(", ")
 }
 
 pub fn rows_of(items: [Item], grid: Grid) -> List<Text> { lay_out(items, grid).rows.map(row_text) }
