@@ -1,42 +1,45 @@
-// Lays out a million items in a built program, and checks that every cell's total is right.
+// Lays out a million items in a built program, and checks that every cell's totals are right.
 // It checks the order of the lists too, since its proof takes std's sort on trust.
 import random
 import weekbars { Grid, Item, Segment }
 
 data WrongTotal { cell: Int }
+data WrongPinCount { cell: Int }
 data OutOfOrder { earlier: Int, later: Int }
 
 // Of two items, the one with the greater precedence is listed first.
-fn precedence(items: [Item], index: Int) -> (Int, Int, Int, Int) {
+fn precedence(items: [Item], index: Int, pins_first: Bool) -> (Bool, Int, Int, Int, Int) {
   item = items[index]
-  (item.last - item.first, item.priority, -item.first, -index)
+  (pins_first and item.pinned, item.last - item.first, item.priority, -item.first, -index)
 }
 
-fn check_order(items: [Item], indexes: [Int]) {
+fn check_order(items: [Item], indexes: [Int], pins_first: Bool) {
   for at in 1..indexes.size {
     earlier = indexes[at - 1]
     later = indexes[at]
-    if precedence(items, earlier) <= precedence(items, later) { fail OutOfOrder { earlier, later } }
+    if precedence(items, earlier, pins_first) <= precedence(items, later, pins_first) {
+      fail OutOfOrder { earlier, later }
+    }
   }
 }
 
 // An item can only come up again straight away, in the same lane and further to the right.
-fn check_segment_order(items: [Item], bars: [Segment]) {
+fn check_segment_order(items: [Item], bars: [Segment], pins_first: Bool) {
   for at in 1..bars.size {
     earlier = bars[at - 1]
     later = bars[at]
     is_next_part =
       earlier.item == later.item and earlier.lane == later.lane and earlier.last < later.first
-    if not is_next_part { check_order(items, [earlier.item, later.item]) }
+    if not is_next_part { check_order(items, [earlier.item, later.item], pins_first) }
   }
 }
 
-fn check(name: Str, item_count: Int, longest: Int, grid: Grid) {
+fn check(name: Str, item_count: Int, longest: Int, grid: Grid, pins_in_ten: Int = 0) {
   var rng = random.new(1), items = List<Item>(), unaccounted = List.filled(grid.cell_count, 0)
-  for _ in 0..item_count {
+  for index in 0..item_count {
     first = rng.below(grid.cell_count)
     last = first + rng.below(longest)
-    items.push(Item { first, last, priority: rng.below(3) })
+    items.push(Item { first, last, priority: rng.below(3), pinned: index % 10 < pins_in_ten })
     for cell in first..min(last + 1, grid.cell_count) { unaccounted[cell] += 1 }
   }
 
@@ -46,11 +49,15 @@ fn check(name: Str, item_count: Int, longest: Int, grid: Grid) {
 
   for row in layout.rows {
     for cell in row.cells {
-      check_order(items, cell.hidden)
+      check_order(items, cell.hidden, row.pins_first)
+      if cell.hidden_pins != cell.hidden.count(index => items[index].pinned) {
+        fail WrongPinCount { cell: cell.number }
+      }
+
       unaccounted[cell.number] -= cell.hidden.size
     }
 
-    check_segment_order(items, row.segments)
+    check_segment_order(items, row.segments, row.pins_first)
     for bar in row.segments {
       for cell in bar.first..=bar.last { unaccounted[cell] -= 1 }
     }
@@ -60,7 +67,8 @@ fn check(name: Str, item_count: Int, longest: Int, grid: Grid) {
 }
 
 fn main() {
-  check("a million items in a month", 1_000_000, 9, Grid { cell_count: 42, lanes: 4 })
+  month = Grid { cell_count: 42, lanes: 4 }
+  check("a million items in a month", 1_000_000, 9, month)
   check("a million items in a century", 1_000_000, 9, Grid { cell_count: 36_525, lanes: 4 })
   check("one wide row", 100_000, 100, Grid {
     cell_count: 100_000,
@@ -75,4 +83,10 @@ fn main() {
   })
 
   check("no limit on lanes", 1_000_000, 9, Grid { cell_count: 42, lanes: Int.max_value() })
+  check("a month with a tenth pinned", 1_000_000, 9, month, pins_in_ten: 1)
+  check("a month with all pinned", 1_000_000, 9, month, pins_in_ten: 10)
+
+  // These bars would fill a few more lanes than there are, so pins go first.
+  very_wide = Grid { cell_count: 20_000, cells_per_row: 20_000, lanes: 17_000 }
+  check("a very wide row with a tenth pinned", 50_000, 13_600, very_wide, pins_in_ten: 1)
 }

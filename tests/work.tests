@@ -2,7 +2,7 @@
 // A test measures CPU time in steps, so a slow or busy machine makes no difference.
 import random
 import tasks
-import weekbars { Grid, Item, lay_out }
+import weekbars { Grid, Item, Layout, lay_out }
 
 // What a caller can expect to pay for: each item and cell, each cell that an item covers, and in
 // each row, each different stretch of cells times the lanes that the row could fill.
@@ -20,6 +20,11 @@ fn allowance(items: [Item], grid: Grid) -> Duration {
   }
 
   1ms + 1us * (entries + (covered + tries) / 32)
+}
+
+// Fails the test if the layout takes more than this much work.
+fn lay_out_within(work: Duration, items: [Item], grid: Grid) -> Layout {
+  tasks.isolated(tasks.Limits { cpu: :total(work) }, () => lay_out(items, grid))
 }
 
 // Copies of `kinds` items, with priorities that shuffle the order in which they choose.
@@ -53,7 +58,20 @@ test "work keeps within its allowance, whatever the calendar's shape" (seed: u32
     }
 
     items = calendar(edit rng, grid, count, kinds, length)
-    limits = tasks.Limits { cpu: :total(allowance(items, grid)) }
-    expect tasks.isolated(limits, () => lay_out(items, grid).column_count) == cells_per_row
+    work = allowance(items, grid)
+    expect lay_out_within(work, items, grid).column_count == cells_per_row
+
+    // With pins, a row may be laid out twice.
+    one_in = [1, 2, 10][rng.below(3)]
+    pinned = items.map(item => Item { ..item, pinned: rng.below(one_in) == 0 })
+    expect lay_out_within(work * 2, pinned, grid).column_count == cells_per_row
   }
+}
+
+test "a pile of pins in the middle of long bars is found without walking along them" {
+  bars = List.filled_by(500, at => Item { first: at, last: at + 1_499 })
+  items = bars + List.filled(500, Item { first: 1_000, last: 1_000, pinned: true })
+  grid = Grid { cell_count: 2_000, cells_per_row: 2_000, lanes: 501 }
+  row = lay_out_within(allowance(items, grid) * 2, items, grid).rows[0]
+  expect row.pins_first and row.cells[1_000].hidden == List.filled_by(500, index => index)
 }
