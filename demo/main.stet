@@ -1,9 +1,9 @@
-// Prints January 2027, with a nine-day trip among a dozen short appointments, and then prints it
-// again without its weekends.
+// Prints January 2027, with a nine-day trip among a dozen short appointments. Then it prints it
+// without its weekends, and with a pin on an appointment that was hidden.
 import time { Date }
 import weekbars { Grid, Item, Row, Segment }
 
-data Event { title: Text, start: Date, days: Int = 1, priority: Int = 0 }
+data Event { title: Text, start: Date, days: Int = 1, priority: Int = 0, pinned: Bool = false }
 
 const column_width = 11
 
@@ -40,7 +40,7 @@ fn print_month(events: [Event], hidden_columns: [Int]) {
 
   items = events.map(event => {
     first = time.days_between(origin, event.start)
-    Item { first, last: first + event.days - 1, priority: event.priority }
+    Item { first, last: first + event.days - 1, priority: event.priority, pinned: event.pinned }
   })
 
   layout = weekbars.lay_out(items, grid)
@@ -91,4 +91,6 @@ fn main() {
   print_month(events, [])
   Console.print("\nJanuary 2027, without weekends")
   print_month(events, [5, 6])
+  Console.print("\nJanuary 2027, with Call Ana pinned")
+  print_month(events.map(event => Event { ..event, pinned: event.title == "Call Ana" }), [])
 }
