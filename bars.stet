@@ -4,7 +4,8 @@ part of weekbars
 
 // The parts of items that are in one row. The item with index owners[i] covers the row's cells at
 // the positions spans[i]. pinned[i] repeats its pin, since it's slow to look up in a busy month.
-data Pieces { owners: List<Int>, spans: List<Span>, pinned: List<Bool> }
+// They're in the order that they want lanes, and pins_first says which order that is.
+data Pieces { owners: List<Int>, spans: List<Span>, pinned: List<Bool>, pins_first: Bool }
 
 // How a row's lanes are shared out. Piece i is drawn whole in the lane plan.assigned[i]. The pieces
 // that have none share the last lane, which goes to a count at each position that's crowded.
@@ -18,7 +19,7 @@ fn rank(item: Item) -> (i128, i128, Int) {
 
 // The indexes of all the items, in the order that they want lanes.
 fn ranked(items: [Item]) -> List<Int> {
-  claim is_queue(result, items)
+  claim is_queue(result, items, pins_first: false)
   claim every index in 0..items.size { result.has(index) }
 
   List.filled_by(items.size, index => index).sorted_by(index => rank(items[index]))
@@ -29,7 +30,7 @@ fn queues_by_row(items: [Item], grid: Grid) -> List<List<Int>> {
   proved require grid.is_valid()
 
   claim result.size == row_count(grid)
-  claim every queue in result { is_queue(queue, items) }
+  claim every queue in result { is_queue(queue, items, pins_first: false) }
   claim every row, queue in result {
     every index, item in items {
       if reaches(item, grid, row) { queue.has(index) }
@@ -54,6 +55,14 @@ fn queues_by_row(items: [Item], grid: Grid) -> List<List<Int>> {
 
 // Lays a row out in the usual order, and again with its pins first if that hides one of them.
 fn settle_row(items: [Item], queue: [Int], grid: Grid, hidden: HiddenDays, row: Int) -> Row {
+  proved require grid.is_valid() and 0 <= row < row_count(grid) and hidden.are_those_of(grid)
+  proved require is_queue(queue, items, pins_first: false)
+  proved require every index, item in items {
+    if reaches(item, grid, row) { queue.has(index) }
+  }
+
+  claim are_cells_of(result.cells, grid, row) and result.keeps_the_rules(items, grid.lanes)
+
   usual = lay_out_row(items, queue, shown_cells(grid, hidden, row), grid.lanes, pins_first: false)
   if usual.cells.all(cell => cell.hidden_pins == 0) { return usual }
 
@@ -63,6 +72,11 @@ fn settle_row(items: [Item], queue: [Int], grid: Grid, hidden: HiddenDays, row: 
 
 // Moves the pinned items to the front, and otherwise keeps the queue's order.
 fn with_pins_first(queue: [Int], items: [Item]) -> List<Int> {
+  proved require is_queue(queue, items, pins_first: false)
+
+  claim is_queue(result, items, pins_first: true)
+  claim every index in queue { result.has(index) }
+
   queue.filter(index => items[index].pinned) + queue.filter(index => not items[index].pinned)
 }
 
@@ -73,15 +87,17 @@ fn lay_out_row(
   lane_count: Int,
   pins_first: Bool,
 ) -> Row {
-  proved require lane_count >= 1 and is_queue(queue, items) and has_all(queue, items, cells)
+  proved require lane_count >= 1
+    and is_queue(queue, items, pins_first)
+    and has_all(queue, items, cells)
   proved require are_in_order(cells), every cell in cells { cell.hides_nothing() }
 
   claim are_same_cells(result.cells, old cells)
-  claim result.keeps_the_rules(items, lane_count)
+  claim result.pins_first == pins_first and result.follows_its_order(items, lane_count)
 
-  pieces = cut(items, queue, cells)
+  pieces = cut(items, queue, cells, pins_first)
   leaders = if pins_first { pieces.pinned.partition_point(pinned => pinned) } else { 0 }
-  proof longer_items_do_not_fit_inside(pieces, items, cells)
+  proof longer_items_do_not_fit_inside(pieces, leaders, items, cells)
 
   last_lane = lane_count - 1
   assigned = lanes.assign(pieces.spans, leaders, cells.size, last_lane)
@@ -90,17 +106,20 @@ fn lay_out_row(
   segments = segments_of(items, pieces, plan, cells)
   list_hidden(pieces, plan, edit cells)
   row = Row { cells, segments, pins_first }
-  proof row_keeps_the_rules(row, items, pieces, plan, lane_count)
+  proof row_follows_its_order(row, items, pieces, plan, lane_count)
   row
 }
 
 // An item that's only on hidden days in this row has no piece, and so takes no lane.
-fn cut(items: [Item], queue: [Int], cells: [Cell]) -> Pieces {
-  proved require is_queue(queue, items) and has_all(queue, items, cells) and are_in_order(cells)
+fn cut(items: [Item], queue: [Int], cells: [Cell], pins_first: Bool) -> Pieces {
+  proved require is_queue(queue, items, pins_first)
+    and has_all(queue, items, cells)
+    and are_in_order(cells)
 
   claim result.match_items(items, cells) and has_all(result.owners, items, cells)
+  claim result.pins_first == pins_first
 
-  var pieces = Pieces { owners: [], spans: [], pinned: [] }
+  var pieces = Pieces { owners: [], spans: [], pinned: [], pins_first }
   for at, index in queue {
     // The pieces so far span just what their owners cover.
     invariant pieces.match_items(items, cells)
@@ -178,6 +197,7 @@ fn list_hidden(pieces: Pieces, plan: Plan, edit cells: [Cell]) {
   claim are_same_cells(cells, old cells)
   claim every place, cell in cells {
     cell.hidden == hidden_at(pieces, plan, place, plan.assigned.size)
+      and cell.hidden_pins == pins_hidden_at(pieces, plan, place, plan.assigned.size)
   }
 
   for at, span in pieces.spans {

@@ -5,6 +5,11 @@ part of weekbars
 // A Grid's lists of hidden days, in a form that's quick to search.
 data HiddenDays { columns: Set<Int>, cells: Set<Int> }
 
+spec fn HiddenDays.are_those_of(self, grid: Grid) -> Bool {
+  (every place: Int { @columns.has(place) == grid.hidden_columns.has(place) })
+    and every number: Int { @cells.has(number) == grid.hidden_cells.has(number) }
+}
+
 fn row_count(grid: Grid) -> Int {
   proved require grid.is_valid()
 
@@ -22,9 +27,7 @@ fn column_count(grid: Grid, hidden: HiddenDays) -> Int {
 }
 
 fn shown_cells(grid: Grid, hidden: HiddenDays, row: Int) -> List<Cell> {
-  proved require grid.is_valid() and 0 <= row < row_count(grid)
-  proved require every place: Int { hidden.columns.has(place) == grid.hidden_columns.has(place) }
-  proved require every number: Int { hidden.cells.has(number) == grid.hidden_cells.has(number) }
+  proved require grid.is_valid() and 0 <= row < row_count(grid) and hidden.are_those_of(grid)
 
   claim are_cells_of(result, grid, row)
   claim every cell in result { cell.hides_nothing() }

@@ -113,6 +113,16 @@ fn fill_lane(
       }
     }
 
+    // `starts` is right, and once it's sorted there are no more leaders to come.
+    invariant every i in 0..spans.size {
+      if i < leaders and lanes[i] == lane { starts.has(spans[i].start) }
+    }
+
+    invariant every at in starts { 0 <= at < latest_lane.size and latest_lane[at] == lane }
+    invariant if are_sorted {
+      starts.is_sorted() and turn > 0 and contenders[turn - 1] >= leaders
+    }
+
     // Each contender that was passed over meets an earlier span in this lane.
     invariant every i in contenders[..turn] {
       if lanes[i] is none { is_blocked(spans, lanes, i, lane) }
@@ -120,13 +130,27 @@ fn fill_lane(
 
     // An earlier span that meets this one either holds one of its ends, or is a leader inside it.
     span = spans[index]
+    prove every i in 0..spans.size {
+      if lanes[i] == lane { i <= index }
+    }
+
     if latest_lane[span.start] == lane or latest_lane[span.end - 1] == lane { continue }
+    prove every i in 0..spans.size {
+      if lanes[i] == lane and spans[i].meets(span) {
+        i < leaders <= index and span.holds(spans[i].start)
+      }
+    }
+
     if index < leaders {
       starts.push(span.start)
     } else if not starts.is_empty() {
       if not are_sorted { starts.sort() }
       are_sorted = true
       if span.holds_any(starts) { continue }
+    }
+
+    prove every i in 0..spans.size {
+      if lanes[i] == lane { not spans[i].meets(span) }
     }
 
     lanes[index] = lane

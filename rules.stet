@@ -63,6 +63,13 @@ pub spec fn are_cells_of(cells: [Cell], grid: Grid, row: Int) -> Bool {
     }
 }
 
+// Whether two lists of cells differ only in what they hide.
+pub spec fn are_same_cells(a: [Cell], b: [Cell]) -> Bool {
+  a.size == b.size and every at in 0..a.size {
+    a[at].number == b[at].number and a[at].column == b[at].column
+  }
+}
+
 // Whether every cell, and every bar from end to end, is inside this many columns.
 pub spec fn Row.fits_in(self, column_count: Int) -> Bool {
   (every cell in @cells { 0 <= cell.column < column_count })
@@ -165,6 +172,17 @@ pub spec fn totals_match(row: Row, items: [Item]) -> Bool {
   }
 }
 
+pub spec fn is_pinned(index: Int, items: [Item]) -> Bool {
+  0 <= index < items.size and items[index].pinned
+}
+
+// Rule 3, for pins.
+pub spec fn hidden_pins_are_counted(row: Row, items: [Item]) -> Bool {
+  every cell in row.cells {
+    cell.hidden_pins == cell.hidden.count(index => is_pinned(index, items))
+  }
+}
+
 // Rule 4.
 pub spec fn counts_are_real(row: Row, items: [Item], lane_count: Int) -> Bool {
   every cell in row.cells {
@@ -185,7 +203,7 @@ pub spec fn marks_are_right(row: Row, items: [Item]) -> Bool {
   }
 }
 
-// Whether the item with this index chooses its lane before the other one. No two items tie.
+// Whether the item with this index goes before the other one in the usual order. No two items tie.
 pub spec fn goes_before(index: Int, other: Int, items: [Item]) -> Bool {
   if not (0 <= index < items.size and 0 <= other < items.size) { return false }
   a = items[index]
@@ -196,11 +214,20 @@ pub spec fn goes_before(index: Int, other: Int, items: [Item]) -> Bool {
   index < other
 }
 
-// Whether a bar that goes before the item has this lane, over one of the item's cells.
+// Whether it chooses its lane before the other one, in a row where pins do or don't go first.
+pub spec fn chooses_before(index: Int, other: Int, items: [Item], pins_first: Bool) -> Bool {
+  if pins_first and is_pinned(index, items) != is_pinned(other, items) {
+    return is_pinned(index, items) and 0 <= other < items.size
+  }
+
+  goes_before(index, other, items)
+}
+
+// Whether a bar that chooses before the item has this lane, over one of the item's cells.
 pub spec fn is_kept_from(lane: Int, index: Int, row: Row, items: [Item]) -> Bool {
   any bar in row.segments {
     bar.lane == lane
-      and goes_before(bar.item, index, items)
+      and chooses_before(bar.item, index, items, row.pins_first)
       and any cell in row.cells { bar.is_over(cell) and items[index].covers(cell.number) }
   }
 }
@@ -230,19 +257,29 @@ pub spec fn Segment.is_listed_before(self, other: Segment, items: [Item]) -> Boo
   if @item == other.item { @column < other.column } else { goes_before(@item, other.item, items) }
 }
 
+// The same, in a row where pins do or don't go first.
+pub spec fn Segment.precedes(self, other: Segment, items: [Item], pins_first: Bool) -> Bool {
+  if pins_first and is_pinned(@item, items) != is_pinned(other.item, items) {
+    return is_pinned(@item, items)
+  }
+
+  @is_listed_before(other, items)
+}
+
 // Rule 7.
 pub spec fn lists_are_in_order(row: Row, items: [Item]) -> Bool {
   (every i, bar in row.segments {
-    every j in 0..i { row.segments[j].is_listed_before(bar, items) }
+    every j in 0..i { row.segments[j].precedes(bar, items, row.pins_first) }
   })
     and every cell in row.cells {
       every i, index in cell.hidden {
-        every j in 0..i { goes_before(cell.hidden[j], index, items) }
+        every j in 0..i { chooses_before(cell.hidden[j], index, items, row.pins_first) }
       }
     }
 }
 
-pub spec fn Row.keeps_the_rules(self, items: [Item], lane_count: Int) -> Bool {
+// Rules 1 to 7, for the order that the row says it used.
+pub spec fn Row.follows_its_order(self, items: [Item], lane_count: Int) -> Bool {
   bars_keep_to_one_lane(self, items, lane_count)
     and upper_bars_are_whole(self, items, lane_count)
     and bars_are_as_long_as_they_can_be(self, items)
@@ -250,11 +287,35 @@ pub spec fn Row.keeps_the_rules(self, items: [Item], lane_count: Int) -> Bool {
     and counts_have_room(self, lane_count)
     and each_item_appears_once(self, items)
     and totals_match(self, items)
+    and hidden_pins_are_counted(self, items)
     and counts_are_real(self, items, lane_count)
     and bars_are_as_high_as_they_can_be(self, items)
     and hidden_items_had_no_room(self, items, lane_count)
     and marks_are_right(self, items)
     and lists_are_in_order(self, items)
+}
+
+pub spec fn Row.hides_a_pin(self, items: [Item]) -> Bool {
+  any cell in @cells {
+    any index in cell.hidden { is_pinned(index, items) }
+  }
+}
+
+// Whether this is how these cells are laid out when pins don't go first.
+pub spec fn Row.is_usual_for(self, cells: [Cell], items: [Item], lane_count: Int) -> Bool {
+  not @pins_first and are_same_cells(@cells, cells) and @follows_its_order(items, lane_count)
+}
+
+// Rule 8.
+pub spec fn pins_go_first_where_needed(row: Row, items: [Item], lane_count: Int) -> Bool {
+  if not row.pins_first { return not row.hides_a_pin(items) }
+  any usual: Row {
+    usual.is_usual_for(row.cells, items, lane_count) and usual.hides_a_pin(items)
+  }
+}
+
+pub spec fn Row.keeps_the_rules(self, items: [Item], lane_count: Int) -> Bool {
+  @follows_its_order(items, lane_count) and pins_go_first_where_needed(self, items, lane_count)
 }
 
 // The rules leave nothing to the code's choice. If one is loosened so that they do, this fails.
@@ -266,5 +327,7 @@ pub proof fn only_one_row_keeps_the_rules(a: Row, b: Row, items: [Item], grid: G
   claim a == b
 
   cells_agree(a.cells, b.cells, grid, at)
+  orders_agree(a, b, items, grid.lanes)
+  orders_agree(b, a, items, grid.lanes)
   rows_agree(a, b, items, grid.lanes)
 }

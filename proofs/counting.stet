@@ -1,4 +1,5 @@
-// Shows that each cell's bars and hidden items add up to the items that cover it.
+// Shows that each cell's bars and hidden items add up to the items that cover it, and that its
+// hidden pins add up too.
 
 part of weekbars
 
@@ -10,7 +11,7 @@ proof fn hidden_at_most_once(
   n: Int,
   index: Int,
 ) {
-  require is_queue(pieces.owners, items)
+  require is_queue(pieces.owners, items, pieces.pins_first)
 
   claim hidden_at(pieces, plan, place, n).count_of(index) <= 1
 
@@ -90,4 +91,13 @@ proof fn cells_add_up(row: Row, items: [Item], lane_count: Int) {
   } by {
     first_items_add_up(row.segments, cell, items, items.size)
   }
+}
+
+proof fn pins_add_up(pieces: Pieces, plan: Plan, items: [Item], place: Int, n: Int) {
+  require pieces.match_pins(items)
+
+  claim pins_hidden_at(pieces, plan, place, n)
+    == hidden_at(pieces, plan, place, n).count(index => is_pinned(index, items))
+
+  if n > 0 { pins_add_up(pieces, plan, items, place, n - 1) }
 }

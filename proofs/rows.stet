@@ -4,12 +4,14 @@ part of weekbars
 
 spec fn is_made_from(row: Row, items: [Item], pieces: Pieces, plan: Plan) -> Bool {
   are_in_order(row.cells)
+    and row.pins_first == pieces.pins_first
     and plan.fits(pieces, row.cells.size)
     and pieces.match_items(items, row.cells)
     and has_all(pieces.owners, items, row.cells)
     and are_drawn(row.segments, items, pieces, plan, row.cells, plan.assigned.size)
     and every place, cell in row.cells {
       cell.hidden == hidden_at(pieces, plan, place, plan.assigned.size)
+        and cell.hidden_pins == pins_hidden_at(pieces, plan, place, plan.assigned.size)
     }
 }
 
@@ -22,10 +24,16 @@ spec fn Plan.is_fair(self, pieces: Pieces, lane_count: Int) -> Bool {
     }
 }
 
-proof fn row_keeps_the_rules(row: Row, items: [Item], pieces: Pieces, plan: Plan, lane_count: Int) {
+proof fn row_follows_its_order(
+  row: Row,
+  items: [Item],
+  pieces: Pieces,
+  plan: Plan,
+  lane_count: Int,
+) {
   require is_made_from(row, items, pieces, plan) and plan.is_fair(pieces, lane_count)
 
-  claim row.keeps_the_rules(items, lane_count)
+  claim row.follows_its_order(items, lane_count)
 
   prove upper_bars_are_whole(row, items, lane_count)
 
@@ -42,7 +50,13 @@ proof fn row_keeps_the_rules(row: Row, items: [Item], pieces: Pieces, plan: Plan
   }
 
   cells_add_up(row, items, lane_count)
-  prove every place, cell in row.cells { is_queue(cell.hidden, items) } by {
+  prove every place, cell in row.cells {
+    cell.hidden_pins == cell.hidden.count(index => is_pinned(index, items))
+  } by {
+    pins_add_up(pieces, plan, items, place, plan.assigned.size)
+  }
+
+  prove every place, cell in row.cells { is_queue(cell.hidden, items, row.pins_first) } by {
     hidden_keep_their_order(pieces, plan, items, place, plan.assigned.size)
   }
 
@@ -50,9 +64,9 @@ proof fn row_keeps_the_rules(row: Row, items: [Item], pieces: Pieces, plan: Plan
 }
 
 proof fn hidden_keep_their_order(pieces: Pieces, plan: Plan, items: [Item], place: Int, n: Int) {
-  require is_queue(pieces.owners, items)
+  require is_queue(pieces.owners, items, pieces.pins_first)
 
-  claim is_queue(hidden_at(pieces, plan, place, n), items)
+  claim is_queue(hidden_at(pieces, plan, place, n), items, pieces.pins_first)
 
   if n > 0 { hidden_keep_their_order(pieces, plan, items, place, n - 1) }
 }

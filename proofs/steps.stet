@@ -2,20 +2,13 @@
 
 part of weekbars
 
-// Whether two lists of cells differ only in what they hide.
-spec fn are_same_cells(a: [Cell], b: [Cell]) -> Bool {
-  a.size == b.size and every at in 0..a.size {
-    a[at].number == b[at].number and a[at].column == b[at].column
-  }
-}
-
 spec fn Cell.hides_nothing(self) -> Bool { @hidden.is_empty() and @hidden_pins == 0 }
 
 // Whether these are indexes of different items, in the order that they choose lanes.
-spec fn is_queue(queue: [Int], items: [Item]) -> Bool {
+spec fn is_queue(queue: [Int], items: [Item], pins_first: Bool) -> Bool {
   (every index in queue { 0 <= index < items.size }) and every i in 0..queue.size {
     every j in 0..i {
-      queue[j] != queue[i] and goes_before(queue[j], queue[i], items)
+      queue[j] != queue[i] and chooses_before(queue[j], queue[i], items, pins_first)
     }
   }
 }
@@ -38,21 +31,38 @@ spec fn has_all(indexes: [Int], items: [Item], cells: [Cell]) -> Bool {
 }
 
 spec fn Pieces.fit(self, width: Int) -> Bool {
-  @owners.size == @spans.size and every span in @spans { span.end <= width }
+  @owners.size == @spans.size
+    and @pinned.size == @spans.size
+    and every span in @spans { span.end <= width }
 }
 
-// Whether each piece spans exactly the cells that its owner covers.
+spec fn Pieces.match_pins(self, items: [Item]) -> Bool {
+  @pinned.size == @owners.size
+    and every at, owner in @owners { @pinned[at] == is_pinned(owner, items) }
+}
+
+// Whether each piece spans exactly the cells that its owner covers, and has its owner's pin.
 spec fn Pieces.match_items(self, items: [Item], cells: [Cell]) -> Bool {
-  @fit(cells.size) and is_queue(@owners, items) and every at, span in @spans {
-    every place, cell in cells { span.holds(place) == items[@owners[at]].covers(cell.number) }
-  }
+  @fit(cells.size)
+    and is_queue(@owners, items, @pins_first)
+    and @match_pins(items)
+    and every at, span in @spans {
+      every place, cell in cells { span.holds(place) == items[@owners[at]].covers(cell.number) }
+    }
 }
 
-// A piece that's inside another, and reaches neither of its ends, belongs to a shorter item.
-proof fn longer_items_do_not_fit_inside(pieces: Pieces, items: [Item], cells: [Cell]) {
+// A piece that's inside another, and reaches neither of its ends, belongs to a shorter item. So it
+// only goes before the other for being pinned.
+proof fn longer_items_do_not_fit_inside(
+  pieces: Pieces,
+  leaders: Int,
+  items: [Item],
+  cells: [Cell],
+) {
   require pieces.match_items(items, cells) and are_in_order(cells)
+  require every at, pinned in pieces.pinned { (at < leaders) == (pieces.pins_first and pinned) }
 
-  claim lanes.only_leaders_lie_inside(pieces.spans, 0)
+  claim lanes.only_leaders_lie_inside(pieces.spans, leaders)
 
   prove every at, span in pieces.spans {
     items[pieces.owners[at]].covers(cells[span.start].number)
@@ -125,7 +135,7 @@ spec fn is_over_a_run(bar: Segment, at: Int, pieces: Pieces, plan: Plan, cells: 
 
 // Whether the bars go in their items' order. Only the last lane has several for one item, and each
 // of those ends before the next begins.
-spec fn are_in_turn(bars: [Segment], items: [Item], last_lane: Int) -> Bool {
+spec fn are_in_turn(bars: [Segment], items: [Item], pins_first: Bool, last_lane: Int) -> Bool {
   every i, bar in bars {
     every j in 0..i {
       if bars[j].item == bar.item {
@@ -133,7 +143,7 @@ spec fn are_in_turn(bars: [Segment], items: [Item], last_lane: Int) -> Bool {
           and bars[j].lane == last_lane
           and bar.lane == last_lane
       } else {
-        goes_before(bars[j].item, bar.item, items)
+        chooses_before(bars[j].item, bar.item, items, pins_first)
       }
     }
   }
@@ -159,7 +169,7 @@ spec fn are_drawn(
         }
       }
     })
-    and are_in_turn(bars, items, plan.last_lane)
+    and are_in_turn(bars, items, pieces.pins_first, plan.last_lane)
 }
 
 // Whether the only change is a new bar of this item, in this lane, for each of the parts.
@@ -203,4 +213,14 @@ spec fn hidden_at(pieces: Pieces, plan: Plan, place: Int, n: Int) -> [Int] {
   if n <= 0 { return [] }
   before = hidden_at(pieces, plan, place, n - 1)
   if hides(pieces, plan, n - 1, place) { before + [pieces.owners[n - 1]] } else { before }
+}
+
+// How many of the first n pieces are pinned, and hidden at this place.
+spec fn pins_hidden_at(pieces: Pieces, plan: Plan, place: Int, n: Int) -> Int {
+  claim 0 <= result <= max(n, 0)
+
+  if n <= 0 { return 0 }
+  is_hidden_pin =
+    hides(pieces, plan, n - 1, place) and n <= pieces.pinned.size and pieces.pinned[n - 1]
+  pins_hidden_at(pieces, plan, place, n - 1) + Int(is_hidden_pin)
 }

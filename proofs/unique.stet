@@ -1,5 +1,5 @@
-// Shows that two rows which keep the rules have the same upper lanes, then the same counts, and
-// then the same bars.
+// Shows that two rows which keep the rules have the same order, then the same upper lanes, then the
+// same counts, and then the same bars.
 
 part of weekbars
 
@@ -11,8 +11,9 @@ spec fn are_both_right(a: Row, b: Row, items: [Item], lane_count: Int) -> Bool {
   lane_count >= 1
     and are_same_cells(a.cells, b.cells)
     and are_in_order(a.cells)
-    and a.keeps_the_rules(items, lane_count)
-    and b.keeps_the_rules(items, lane_count)
+    and a.pins_first == b.pins_first
+    and a.follows_its_order(items, lane_count)
+    and b.follows_its_order(items, lane_count)
 }
 
 proof fn is_shown_or_hidden(row: Row, items: [Item], index: Int, place: Int) {
@@ -34,10 +35,14 @@ proof fn shares_no_lane(row: Row, items: [Item], lane_count: Int, index: Int, la
 }
 
 proof fn is_kept_from_both(a: Row, b: Row, items: [Item], lane_count: Int, index: Int, lane: Int) {
-  require are_same_cells(a.cells, b.cells) and lane < lane_count - 1
+  require are_same_cells(a.cells, b.cells)
+    and a.pins_first == b.pins_first
+    and lane < lane_count - 1
   require upper_bars_are_whole(a, items, lane_count) and upper_bars_are_whole(b, items, lane_count)
   require every bar in a.segments {
-    if bar.lane == lane and goes_before(bar.item, index, items) { has_lane(b, bar.item, lane) }
+    if bar.lane == lane and chooses_before(bar.item, index, items, a.pins_first) {
+      has_lane(b, bar.item, lane)
+    }
   }
 
   claim if is_kept_from(lane, index, a, items) { is_kept_from(lane, index, b, items) }
@@ -49,16 +54,17 @@ proof fn upper_lanes_agree(a: Row, b: Row, items: [Item], lane_count: Int, index
   require are_both_right(a, b, items, lane_count)
   require 0 <= index < items.size and 0 <= lane < lane_count - 1 and has_lane(a, index, lane)
 
-  decreases (lane, turn(index, items))
+  decreases (lane, turn(index, items, a.pins_first))
 
   claim has_lane(b, index, lane)
 
   prove every bar in b.segments {
-    if bar.lane < lane or (bar.lane == lane and goes_before(bar.item, index, items)) {
+    if bar.lane < lane
+        or (bar.lane == lane and chooses_before(bar.item, index, items, a.pins_first)) {
       has_lane(a, bar.item, bar.lane)
     }
   } by {
-    earlier_turn(bar.item, index, items)
+    earlier_turn(bar.item, index, items, a.pins_first)
     upper_lanes_agree(b, a, items, lane_count, bar.item, bar.lane)
   }
 
@@ -72,12 +78,14 @@ proof fn upper_lanes_agree(a: Row, b: Row, items: [Item], lane_count: Int, index
 }
 
 // How many items go before this one.
-spec fn turn(index: Int, items: [Item]) -> Int {
-  range_list(0, items.size).count(other => goes_before(other, index, items))
+spec fn turn(index: Int, items: [Item], pins_first: Bool) -> Int {
+  range_list(0, items.size).count(other => chooses_before(other, index, items, pins_first))
 }
 
-proof fn earlier_turn(other: Int, index: Int, items: [Item]) {
-  claim if goes_before(other, index, items) { turn(other, items) < turn(index, items) }
+proof fn earlier_turn(other: Int, index: Int, items: [Item], pins_first: Bool) {
+  claim if chooses_before(other, index, items, pins_first) {
+    turn(other, items, pins_first) < turn(index, items, pins_first)
+  }
 }
 
 // Whether each item that has a lane above the last in row a has it in row b.
@@ -213,13 +221,29 @@ proof fn rows_agree(a: Row, b: Row, items: [Item], lane_count: Int) {
     bars_agree(b, a, items, lane_count, bar)
   }
 
-  same_members_sorted(a.segments, b.segments, (x, y) => x.is_listed_before(y, items))
+  same_members_sorted(a.segments, b.segments, (x, y) => x.precedes(y, items, a.pins_first))
   prove every place in 0..a.cells.size { a.cells[place].hidden == b.cells[place].hidden } by {
     same_members_sorted(
       a.cells[place].hidden,
       b.cells[place].hidden,
-      (x, y) => goes_before(x, y, items),
+      (x, y) => chooses_before(x, y, items, a.pins_first),
     )
+  }
+}
+
+// If pins didn't go first in row b, it would be the very row whose hidden pin sent them first in a.
+proof fn orders_agree(a: Row, b: Row, items: [Item], lane_count: Int) {
+  require lane_count >= 1 and are_same_cells(a.cells, b.cells) and are_in_order(b.cells)
+  require pins_go_first_where_needed(a, items, lane_count) and b.keeps_the_rules(items, lane_count)
+
+  claim if a.pins_first { b.pins_first }
+
+  prove every usual: Row {
+    if usual.is_usual_for(a.cells, items, lane_count) and not b.pins_first {
+      not usual.hides_a_pin(items)
+    }
+  } by {
+    rows_agree(b, usual, items, lane_count)
   }
 }
 
