@@ -66,8 +66,10 @@ fn settle_row(items: [Item], queue: [Int], grid: Grid, hidden: HiddenDays, row: 
   usual = lay_out_row(items, queue, shown_cells(grid, hidden, row), grid.lanes, pins_first: false)
   if usual.cells.all(cell => cell.hidden_pins == 0) { return usual }
 
-  reordered = with_pins_first(queue, items)
-  lay_out_row(items, reordered, shown_cells(grid, hidden, row), grid.lanes, pins_first: true)
+  cells = shown_cells(grid, hidden, row)
+  redone = lay_out_row(items, with_pins_first(queue, items), cells, grid.lanes, pins_first: true)
+  proof redone_row_keeps_the_rules(redone, usual, items, grid.lanes)
+  redone
 }
 
 // Moves the pinned items to the front, and otherwise keeps the queue's order.

@@ -314,8 +314,31 @@ pub spec fn pins_go_first_where_needed(row: Row, items: [Item], lane_count: Int)
   }
 }
 
+// Whether another pinned item has this lane, over one of the item's cells.
+pub spec fn has_a_pin_in_its_way(lane: Int, index: Int, row: Row, items: [Item]) -> Bool {
+  0 <= index < items.size and any bar in row.segments {
+    bar.lane == lane
+      and bar.item != index
+      and is_pinned(bar.item, items)
+      and any cell in row.cells { bar.is_over(cell) and items[index].covers(cell.number) }
+  }
+}
+
+// Rule 9. It's worded without the order, so that it doesn't share a slip in that.
+pub spec fn only_pins_hide_pins(row: Row, items: [Item], lane_count: Int) -> Bool {
+  every cell in row.cells {
+    every index in cell.hidden {
+      if is_pinned(index, items) {
+        every lane in 0..lane_count - 1 { has_a_pin_in_its_way(lane, index, row, items) }
+      }
+    }
+  }
+}
+
 pub spec fn Row.keeps_the_rules(self, items: [Item], lane_count: Int) -> Bool {
-  @follows_its_order(items, lane_count) and pins_go_first_where_needed(self, items, lane_count)
+  @follows_its_order(items, lane_count)
+    and pins_go_first_where_needed(self, items, lane_count)
+    and only_pins_hide_pins(self, items, lane_count)
 }
 
 // The rules leave nothing to the code's choice. If one is loosened so that they do, this fails.
@@ -330,4 +353,35 @@ pub proof fn only_one_row_keeps_the_rules(a: Row, b: Row, items: [Item], grid: G
   orders_agree(a, b, items, grid.lanes)
   orders_agree(b, a, items, grid.lanes)
   rows_agree(a, b, items, grid.lanes)
+}
+
+// Whether these are the same items, with none of them pinned.
+pub spec fn are_without_pins(unpinned: [Item], items: [Item]) -> Bool {
+  unpinned.size == items.size
+    and every index, item in items { unpinned[index] == Item { ..item, pinned: false } }
+}
+
+// Rule 8, as a caller would check it: by taking out all the pins, and laying the row out again.
+pub proof fn pins_only_change_rows_that_need_them(
+  row: Row,
+  plain: Row,
+  items: [Item],
+  unpinned: [Item],
+  grid: Grid,
+  at: Int,
+) {
+  require grid.is_valid() and are_without_pins(unpinned, items)
+  require are_cells_of(row.cells, grid, at) and row.keeps_the_rules(items, grid.lanes)
+  require are_cells_of(plain.cells, grid, at) and plain.keeps_the_rules(unpinned, grid.lanes)
+
+  claim row.pins_first == plain.hides_a_pin(items)
+  claim if not plain.hides_a_pin(items) { row == plain }
+
+  if not row.pins_first {
+    pins_in_view_change_nothing(row, items, unpinned, grid.lanes)
+    only_one_row_keeps_the_rules(row, plain, unpinned, grid, at)
+  } else if not plain.hides_a_pin(items) {
+    pins_in_view_change_nothing(plain, unpinned, items, grid.lanes)
+    only_one_row_keeps_the_rules(row, plain, items, grid, at)
+  }
 }

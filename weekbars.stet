@@ -7,6 +7,7 @@ must not panic
 import ./lanes { Span }
 
 part cells, bars, rules, proofs/steps, proofs/rows, proofs/counting, proofs/columns, proofs/unique
+part proofs/pins
 
 // Something that covers the cells from first to last, both included. It may begin before the grid
 // or end after it. The layout refers to an item by its index in the list that it was given.

@@ -1,0 +1,34 @@
+// Shows that a row which needs its pins first keeps the rules, and that pins make no difference to
+// any other row.
+
+part of weekbars
+
+proof fn redone_row_keeps_the_rules(row: Row, usual: Row, items: [Item], lane_count: Int) {
+  require row.pins_first and row.follows_its_order(items, lane_count)
+  require usual.is_usual_for(row.cells, items, lane_count) and usual.hides_a_pin(items)
+
+  claim row.keeps_the_rules(items, lane_count)
+
+  prove only_pins_hide_pins(row, items, lane_count)
+}
+
+spec fn differ_only_in_pins(a: [Item], b: [Item]) -> Bool {
+  a.size == b.size and every index in 0..a.size {
+    a[index].first == b[index].first
+      and a[index].last == b[index].last
+      and a[index].priority == b[index].priority
+  }
+}
+
+proof fn pins_in_view_change_nothing(row: Row, a: [Item], b: [Item], lane_count: Int) {
+  require differ_only_in_pins(a, b) and row.keeps_the_rules(a, lane_count)
+  require not row.pins_first and not row.hides_a_pin(b)
+
+  claim row.keeps_the_rules(b, lane_count)
+
+  prove bars_keep_to_one_lane(row, b, lane_count)
+  prove counts_are_real(row, b, lane_count)
+  prove each_item_appears_once(row, b)
+
+  cells_add_up(row, b, lane_count)
+}
