@@ -96,10 +96,12 @@ fn fill_lane(
   // Where the leaders in this lane start. They're sorted once, when all the leaders have chosen.
   var starts = List<Int>(), are_sorted = false
   for turn, index in contenders {
+    // Only contenders that have had their turn have the lane.
+    invariant only_adds(old lanes, lanes, lane, contenders[..turn])
+
     // No two spans in a lane meet, since latest_lane marks just the positions that this one has
     // filled.
     invariant are_below(lanes, lane + 1) and never_collide(spans, lanes)
-    invariant only_adds(old lanes, lanes, lane, contenders[..turn])
     invariant every latest in latest_lane { latest <= lane }
     invariant every i in 0..spans.size {
       if lanes[i] == lane {

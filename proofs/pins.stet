@@ -26,9 +26,5 @@ proof fn pins_in_view_change_nothing(row: Row, a: [Item], b: [Item], lane_count:
 
   claim row.keeps_the_rules(b, lane_count)
 
-  prove bars_keep_to_one_lane(row, b, lane_count)
-  prove counts_are_real(row, b, lane_count)
-  prove each_item_appears_once(row, b)
-
   cells_add_up(row, b, lane_count)
 }
