@@ -12,22 +12,29 @@ data Pieces { owners: List<Int>, spans: List<Span>, pinned: List<Bool>, pins_fir
 data Plan { assigned: List<Int?>, crowded: List<Bool>, last_lane: Int }
 
 // Items want lanes in the order of this key. The length is the whole item's, so a long bar keeps
-// its place in a row that holds only its last day. It's an i128 since first and last are any Ints.
-fn rank(item: Item) -> (i128, i128, Int) {
-  (i128(item.first) - item.last, -i128(item.priority), item.first)
+// its place in a row that holds only its last day. The length and the priority are reversed in a
+// way that fits 64 bits, whatever Ints the item has.
+fn rank(item: Item) -> (u64, Int, Int) {
+  proved require item.first <= item.last
+
+  (u64.max_value() - u64(i128(item.last) - item.first), -1 - item.priority, item.first)
 }
 
 // The indexes of all the items, in the order that they want lanes.
 fn ranked(items: [Item]) -> List<Int> {
+  proved require every item in items { item.first <= item.last }
+
   claim is_queue(result, items, pins_first: false)
   claim every index in 0..items.size { result.has(index) }
 
-  List.filled_by(items.size, index => index).sorted_by(index => rank(items[index]))
+  // A rank is smaller than an item, so the sort misses the cache less often.
+  ranks = items.map(rank)
+  List.filled_by(items.size, index => index).sorted_by(index => ranks[index])
 }
 
 // For each row, the indexes of the items that reach into it, in the order that they want lanes.
 fn queues_by_row(items: [Item], grid: Grid) -> List<List<Int>> {
-  proved require grid.is_valid()
+  proved require grid.is_valid(), every item in items { item.first <= item.last }
 
   claim result.size == row_count(grid)
   claim every queue in result { is_queue(queue, items, pins_first: false) }
@@ -122,6 +129,9 @@ fn cut(items: [Item], queue: [Int], cells: [Cell], pins_first: Bool) -> Pieces {
   claim result.pins_first == pins_first
 
   var pieces = Pieces { owners: [], spans: [], pinned: [], pins_first }
+  pieces.owners.reserve(queue.size)
+  pieces.spans.reserve(queue.size)
+  pieces.pinned.reserve(queue.size)
   for at, index in queue {
     // The pieces so far span just what their owners cover.
     invariant pieces.match_items(items, cells)
@@ -204,10 +214,12 @@ fn list_hidden(pieces: Pieces, plan: Plan, edit cells: [Cell]) {
 
   for at, span in pieces.spans {
     if plan.assigned[at] is not none { continue }
+    owner = pieces.owners[at]
+    pinned = pieces.pinned[at]
     for place in span.start..span.end {
       if not plan.crowded[place] { continue }
-      cells[place].hidden.push(pieces.owners[at])
-      if pieces.pinned[at] { cells[place].hidden_pins += 1 }
+      cells[place].hidden.push(owner)
+      if pinned { cells[place].hidden_pins += 1 }
     }
   }
 }
