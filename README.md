@@ -2,7 +2,8 @@
 
 Lays multi-day bars over a month grid, or any run of cells that wraps into rows. It cuts items at
 the ends of rows, gives lanes to the longest first, and gives up a crowded cell's last lane to a
-count of the rest. It returns where everything goes, and you do the drawing.
+count of the rest. You can pin the items that must stay in view. It returns where everything goes,
+and you do the drawing.
 
 Add it to a program with `stet add PATH/TO/THIS/FOLDER local/weekbars`.
 
@@ -42,13 +43,15 @@ week 1, last lane, column 1: +2 (Lunch, Dentist)
 ```
 
 [weekbars.stet](weekbars.stet) describes every field. [demo/main.stet](demo/main.stet) turns dates
-into cells and prints a whole month. Build it with `stet build demo/main.stet -o tmp/demo`.
+into cells, prints a whole month, and then pins a hidden appointment to bring it into view. Build it
+with `stet build demo/main.stet -o tmp/demo`.
 
 ## How it lays things out
 - **Order.** Longer items choose first, and each takes the highest lane above the last that's free
   all along its part of the row. Length is the whole item's, even where little of it shows. Ties go
   to the higher priority, then the earlier first cell, then the earlier place in your list. A row's
-  `segments` and a cell's `hidden` are listed in that order too.
+  `segments` and a cell's `hidden` are listed in that order too. Only a [pin](#pins)
+  changes it.
 - **Counts.** The rest of a row's items share its last lane. Where just one of them covers a cell,
   it's drawn there. Where two or more do, the cell lists them all as `hidden`, so a count is never
   "+1". `lanes` includes that lane, so a cell's three appointments fit in three lanes, and four show
@@ -67,10 +70,34 @@ into cells and prints a whole month. Build it with `stet build demo/main.stet -o
 - **Refusals.** `lay_out` fails with a `Problem` for an item that ends before it starts, a negative
   `cell_count`, fewer than one lane or cell per row, or a hidden column that no row could have.
 
+## Pins
+Write `Item { first: 8, last: 8, pinned: true }` to say "show this one". You can pin any number of
+items, of any length.
+- **A pin isn't a priority.** A priority only breaks ties between items of the same length, in every
+  row, so it never puts an appointment ahead of a longer bar. A pin goes ahead of every unpinned
+  item, whatever its length or priority, but only in a row that needs it.
+- **When pins go first.** A row that would hide no pinned item is laid out just as if nothing were
+  pinned. If it would hide one, even in a single cell, all of the row's pinned items choose lanes
+  before the others, and its `pins_first` is true. Each group keeps the order above, and `segments`
+  and `hidden` list the pinned first. A one-day pin then keeps a long bar out of its lane for the
+  whole row, and other items may fill the lane on either side of it.
+- **A pinned item can still be hidden,** if each lane above the last has another pinned item in its
+  way, somewhere in that row. It then shares the last lane like any other item, and never pushes a
+  count out. So with one lane, it's hidden wherever it meets another item. Pinning one item can also
+  hide another pin that was in view.
+- **Flagging a count.** A cell's `hidden_pins` says how many of its `hidden` items are pinned.
+  They're still in that list, and part of its count.
+
+## Speed
 A month with 200 items takes about 0.2 ms, and one with a million items takes about a second, with
 or without a limit on lanes. Time grows with the grid and with the cells that the items cover. It
 also grows with a row's different stretches of cells times the lanes that they fill, which only
 matters in very wide rows: 50,000 long bars in 17,000 lanes of one row take about 4 seconds.
+
+A row where pins go first is laid out twice. So the month of a million items takes about 1.5 times
+as long when some or all of them are pinned, and that very wide row takes about 7 seconds with a
+tenth of its bars pinned and `lanes: 17_000`, which hides a few. With no limit on lanes nothing is
+hidden, so it still takes about 4.
 
 ## What's proved
 These hold for every input. They're the claims on `lay_out`, in the terms of [rules.stet](rules.stet).
@@ -82,11 +109,16 @@ These hold for every input. They're the claims on `lay_out`, in the terms of [ru
 - No bar overlaps another bar or a count, and every bar is in one of the lanes that fit.
 - In every shown cell, each item that covers it is either visible or listed as hidden, exactly
   once. The visible items plus the hidden count equal the items that cover the cell.
+  `hidden_pins` is exactly the number of its hidden items that are pinned.
 - A count stands for at least two items. Each covers that cell, and has no higher lane in that row.
 - A bar only passes over a lane where it meets the bar of an item that goes before it, by the whole
-  rule under Order, with all its tie-breaks. An item is only hidden if that keeps it from every lane
-  but the last.
+  rule under Order, with all its tie-breaks, and with the pinned first if the row's `pins_first` is
+  true. An item is only hidden if that keeps it from every lane but the last.
 - `segments` and `hidden` are listed in that same order, and one item's segments from left to right.
+- A row's `pins_first` is true exactly if, with all the pins taken out, it would hide an item that
+  you pinned. Otherwise the row is just as it would be with no pins, down to the order of its lists.
+- A pinned item is only hidden if each lane above the last has another pinned item over one of its
+  cells in that row.
 - The rows hold each cell that isn't a hidden day, once, in order and in the right column.
 - `column_count` is exactly the number of columns that aren't hidden, and every cell and every
   segment lies inside it.
@@ -102,12 +134,13 @@ sort being stable. None of these rules is left to a check at run time.
 
 ## What's only tested
 - A `Problem`'s text, and which one is returned for input with several faults.
-- The default values of `Item` and `Grid`.
+- The default values of `Item`, `Grid`, `Cell` and `Row`.
 - How the work grows, which [tests/work.tests](tests/work.tests) counts in steps.
 - The example above, which [test/readme.sh](test/readme.sh) runs in a project of its own, and the
   demo.
 
 The tests also compare whole layouts with a slow model: on random calendars, with extreme cells and
-priorities, with no limit on lanes, and on every three items over a small grid.
-[test/large.stet](test/large.stet) checks the totals and the order for a million items. It prints
-how long they take, but no test holds the package to the times given above.
+priorities, with pins, with no limit on lanes, and on every three items over a small grid.
+[test/large.stet](test/large.stet) checks the totals and the order for a million items, with pins
+and without, and for the very wide row with pins. It prints how long they take, but no test holds
+the package to the times given above.
