@@ -1,7 +1,9 @@
 # Notes
 
 ## Open questions
-None.
+- A program without pins should still build. Is it acceptable that one which takes an `Item`, `Cell`
+  or `Row` apart by a pattern that lists every field has to add `..`? Stet refuses such a pattern
+  once a record gains a field. Code that builds or reads them needs no change.
 
 ## Rules that must always hold
 1. All of an item's segments in a row are in one lane. Above the last lane it has just one, over
