@@ -1,14 +1,16 @@
 # Notes
 
 ## Open questions
-- A program without pins should still build. Is it acceptable that one which takes an `Item`, `Cell`
-  or `Row` apart by a pattern that lists every field has to add `..`? Stet refuses such a pattern
-  once a record gains a field. Code that builds or reads them needs no change.
+- When bars run on, which gets a blank cell that two in one lane both reach? With cell 3 blank, A 0–3
+  and B 3–5 share a lane, since they only meet on a hidden day. The ticket would run both on to
+  cell 3, but bars never overlap, and no lane may change. For now, the one that's listed first in the
+  row gets it, and the other stops short with its mark: A 0–3 and `<` B 4–5.
 
 ## Rules that must always hold
 1. All of an item's segments in a row are in one lane. Above the last lane it has just one, over
-   exactly its days in that row. In the last lane, each segment is as long as it can be: it runs
-   over consecutive shown cells until the item ends, the row ends or a count is in the way.
+   exactly its shown cells in that row. In the last lane, each segment is as long as it can be: it
+   runs over consecutive shown cells until the item ends, the row ends or a count is in the way.
+   Every segment is over at least one shown cell.
 2. No segment overlaps another or a count, or falls outside the lanes that fit. No segment or cell
    falls outside `column_count`.
 3. Nothing is lost or counted twice: in every shown cell, each item that covers it is either drawn
@@ -29,6 +31,13 @@
    laid out just as if nothing were pinned.
 9. A pinned item is hidden only if each lane above the last has another pinned item in its way,
    somewhere in that row.
+10. A segment starts and ends on shown cells, unless the grid asks for bars to run on. Then each end
+    runs on, in its own lane and row, over the neighboring blank cells that its item covers, except
+    those that a segment listed before it has in that lane. A blank cell is a hidden cell that's in
+    the grid and not in a hidden column. It isn't among a row's cells, and has no count. A segment's
+    cells, column, width and marks are those of the bar as it's drawn.
+11. Asking for bars to run on only lengthens segments. It adds none and removes none, and changes no
+    lane, no count, no list's order, and not whether pins go first.
 
 ## Other rules
 - Length decides first, and priority only breaks its ties. So an urgent appointment can be hidden
