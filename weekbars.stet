@@ -6,8 +6,8 @@ must not panic
 
 import ./lanes { Span }
 
-part cells, bars, rules, proofs/steps, proofs/rows, proofs/counting, proofs/columns, proofs/unique
-part proofs/pins
+part cells, bars, blanks, rules, proofs/steps, proofs/rows, proofs/counting, proofs/columns
+part proofs/unique, proofs/pins
 
 // Something that covers the cells from first to last, both included. It may begin before the grid
 // or end after it. The layout refers to an item by its index in the list that it was given.
@@ -31,6 +31,9 @@ pub data Grid {
   hidden_columns: List<Int> = [],
   // Single cells to leave blank, such as a holiday. They keep their place, so columns line up.
   hidden_cells: List<Int> = [],
+  // Whether each end of a bar runs on over the neighboring blank cells that its item covers. If two
+  // bars in a lane reach the same blank, the one that's listed first in the row gets it.
+  run_over_blanks: Bool = false,
 }
 
 // A cell that's shown.
@@ -51,7 +54,7 @@ pub data Segment {
   item: Int,
   // From 0 at the top.
   lane: Int,
-  // The cells at its two ends, neither of which is a hidden day.
+  // The cells at its two ends. Each is shown, or may be blank if the grid has run_over_blanks.
   first: Int,
   last: Int,
   // Where to draw it: from this column, across this many columns.
@@ -139,6 +142,7 @@ pub fn lay_out(items: [Item], grid: Grid) -> Layout fails Problem {
     rows.push(settle_row(items, queue, grid, hidden, row))
   }
 
+  if grid.run_over_blanks { run_on(edit rows, items, grid) }
   proof rows_fit(rows, items, grid)
   Layout { column_count: column_count(grid, hidden), rows }
 }

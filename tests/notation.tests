@@ -29,7 +29,7 @@ fn row_text(row: Row) -> Text {
 
 pub fn rows_of(items: [Item], grid: Grid) -> List<Text> { lay_out(items, grid).rows.map(row_text) }
 
-// The first row's segments, as (column, width).
-pub fn columns_of(items: [Item], grid: Grid) -> List<(Int, Int)> {
-  lay_out(items, grid).rows[0].segments.map(bar => (bar.column, bar.width))
+// A row's segments, as (column, width).
+pub fn columns_of(items: [Item], grid: Grid, row: Int = 0) -> List<(Int, Int)> {
+  lay_out(items, grid).rows[row].segments.map(bar => (bar.column, bar.width))
 }
