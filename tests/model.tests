@@ -86,21 +86,43 @@ fn model_row(items: [Item], cells: List<Cell>, lanes: Int) -> Row {
   row_in_order(items, cells, lanes, pins_first: hides_a_pin)
 }
 
+// Grows each bar in turn, a cell at a time, over its item's blanks that are free in its lane.
+fn run_on(edit bars: [Segment], items: [Item], cells: [Cell], blanks: [Cell]) {
+  for at in 0..bars.size {
+    bar = bars[at]
+    free = blanks.filter(cell => {
+      covers(items[bar.item], cell.number)
+        and not bars.any(other => other.lane == bar.lane and is_over(other, cell))
+    })
+
+    own = cells.filter(cell => is_over(bar, cell))
+    var first = own[0], last = own[own.size - 1]
+    while free.first_where(cell => cell.column == first.column - 1) is some(next) { first = next }
+    while free.first_where(cell => cell.column == last.column + 1) is some(next) { last = next }
+    bars[at] = bar_over(items, bar.item, bar.lane, first, last)
+  }
+}
+
 fn model(items: [Item], grid: Grid) -> Layout {
   places = List.filled_by(grid.cells_per_row, place => place)
   columns = places.filter(place => not grid.hidden_columns.has(place))
   var rows = List<List<Cell>>()
   for number in 0..grid.cell_count {
     if number % grid.cells_per_row == 0 { rows.push([]) }
-    if columns.find(number % grid.cells_per_row) is some(column)
-        and not grid.hidden_cells.has(number) {
+    if columns.find(number % grid.cells_per_row) is some(column) {
       rows[rows.size - 1].push(Cell { number, column })
     }
   }
 
   Layout {
     column_count: columns.size,
-    rows: rows.map(cells => model_row(items, cells, grid.lanes)),
+    rows: rows.map(placed => {
+      cells = placed.filter(cell => not grid.hidden_cells.has(cell.number))
+      blanks = placed.filter(cell => grid.hidden_cells.has(cell.number))
+      var row = model_row(items, cells, grid.lanes)
+      if grid.run_over_blanks { run_on(edit row.segments, items, cells, blanks) }
+      row
+    }),
   }
 }
 
@@ -211,6 +233,62 @@ test "every three items in a short row, pinned or not, agree with the model" {
   }
 
   grid = Grid { cell_count: 4, lanes: each(1..3), hidden_cells: [each(-1..4)] }
+  for a in choices {
+    for b in choices {
+      for c in choices { expect lay_out([a, b, c], grid) == model([a, b, c], grid) }
+    }
+  }
+}
+
+// These checks don't use the model, which could share a misreading with the code.
+fn expect_only_longer(row: Row, plain: Row) {
+  expect row.cells == plain.cells and row.pins_first == plain.pins_first
+  expect row.segments.size == plain.segments.size
+  for at, bar in row.segments {
+    short = plain.segments[at]
+    expect bar.item == short.item and bar.lane == short.lane
+    expect bar.first <= short.first and short.last <= bar.last
+    for other in row.segments[..at] {
+      expect other.lane != bar.lane or other.last < bar.first or bar.last < other.first
+    }
+  }
+}
+
+test "bars that run on agree with the model, only grow and never overlap" (seed: u32) {
+  var rng = random.new(seed)
+  for blank_count in [2, 5, 10, 20, 40, 80] {
+    var grid = random_grid(edit rng)
+    if rng.below(3) == 0 { grid.cells_per_row *= 4 }
+    if rng.below(5) == 0 { grid.lanes = Int.max_value() }
+    grid.hidden_cells = List.filled_by(blank_count, _ => rng.below(45) - 1) + [extreme(edit rng)]
+    items = List.filled_by(rng.below(30), _ => {
+      item = if rng.below(20) == 0 {
+        extreme_item(edit rng, grid.cell_count)
+      } else {
+        random_item(edit rng, grid.cell_count)
+      }
+
+      Item { ..item, pinned: rng.below(5) == 0 }
+    })
+
+    asking = Grid { ..grid, run_over_blanks: true }
+    layout = lay_out(items, asking)
+    expect layout == model(items, asking)
+    for at, plain in lay_out(items, grid).rows { expect_only_longer(layout.rows[at], plain) }
+  }
+}
+
+test "every three items agree with the model when bars run on, whichever cells are blank" {
+  var choices = List<Item>()
+  for first in 0..4 {
+    for last in first..4 { choices.push(Item { first, last }) }
+  }
+
+  var grid = Grid { cell_count: 4, lanes: each(1..4), run_over_blanks: true }
+  for number in 0..4 {
+    if each(false, true) { grid.hidden_cells.push(number) }
+  }
+
   for a in choices {
     for b in choices {
       for c in choices { expect lay_out([a, b, c], grid) == model([a, b, c], grid) }
