@@ -5,6 +5,7 @@ import weekbars { Grid, Item, Segment }
 
 data WrongTotal { cell: Int }
 data WrongPinCount { cell: Int }
+data Overlap { lane: Int, cell: Int }
 data OutOfOrder { earlier: Int, later: Int }
 
 // Of two items, the one with the greater precedence is listed first.
@@ -34,6 +35,17 @@ fn check_segment_order(items: [Item], bars: [Segment], pins_first: Bool) {
   }
 }
 
+fn check_apart(bars: [Segment]) {
+  sorted = bars.sorted_by(bar => (bar.lane, bar.first))
+  for at in 1..sorted.size {
+    left = sorted[at - 1]
+    right = sorted[at]
+    if left.lane == right.lane and right.first <= left.last {
+      fail Overlap { lane: right.lane, cell: right.first }
+    }
+  }
+}
+
 fn check(name: Str, item_count: Int, longest: Int, grid: Grid, pins_in_ten: Int = 0) {
   var rng = random.new(1), items = List<Item>(), unaccounted = List.filled(grid.cell_count, 0)
   for index in 0..item_count {
@@ -58,11 +70,14 @@ fn check(name: Str, item_count: Int, longest: Int, grid: Grid, pins_in_ten: Int 
     }
 
     check_segment_order(items, row.segments, row.pins_first)
+    check_apart(row.segments)
     for bar in row.segments {
       for cell in bar.first..=bar.last { unaccounted[cell] -= 1 }
     }
   }
 
+  // A blank has no count, so it has no total to match.
+  for cell in grid.hidden_cells { unaccounted[cell] = 0 }
   if unaccounted.find_where(count => count != 0) is some(cell) { fail WrongTotal { cell } }
 }
 
@@ -89,4 +104,17 @@ fn main() {
   // These bars would fill a few more lanes than there are, so pins go first.
   very_wide = Grid { cell_count: 20_000, cells_per_row: 20_000, lanes: 17_000 }
   check("a very wide row with a tenth pinned", 50_000, 13_600, very_wide, pins_in_ten: 1)
+
+  holidays = Grid { ..month, hidden_cells: [0, 1, 11, 17, 18, 27, 28, 38], run_over_blanks: true }
+  check("a month whose bars run on", 1_000_000, 9, holidays)
+  check("the same with no limit on lanes", 1_000_000, 9, Grid {
+    ..holidays,
+    lanes: Int.max_value(),
+  })
+
+  check("a very wide row that's half blank", 50_000, 13_600, Grid {
+    ..very_wide,
+    hidden_cells: List.filled_by(20_000, cell => cell).filter(cell => cell % 2_000 < 1_000),
+    run_over_blanks: true,
+  })
 }

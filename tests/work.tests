@@ -60,6 +60,8 @@ test "work keeps within its allowance, whatever the calendar's shape" (seed: u32
     items = calendar(edit rng, grid, count, kinds, length)
     work = allowance(items, grid)
     expect lay_out_within(work, items, grid).column_count == cells_per_row
+    asking = Grid { ..grid, run_over_blanks: true }
+    expect lay_out_within(work, items, asking).column_count == cells_per_row
 
     // With pins, a row may be laid out twice.
     one_in = [1, 2, 10][rng.below(3)]
@@ -74,4 +76,19 @@ test "a pile of pins in the middle of long bars is found without walking along t
   grid = Grid { cell_count: 2_000, cells_per_row: 2_000, lanes: 501 }
   row = lay_out_within(allowance(items, grid) * 2, items, grid).rows[0]
   expect row.pins_first and row.cells[1_000].hidden == List.filled_by(500, index => index)
+}
+
+test "bars run on over a long stretch of blanks without walking along it" {
+  items = List.filled(2_000, Item { first: 0, last: 3_000 })
+    + List.filled(2_000, Item { first: 1_000, last: 3_999 })
+  grid = Grid {
+    cell_count: 4_000,
+    cells_per_row: 4_000,
+    lanes: Int.max_value(),
+    hidden_cells: List.filled_by(3_998, at => at + 1),
+    run_over_blanks: true,
+  }
+
+  bars = lay_out_within(10ms, items, grid).rows[0].segments
+  expect bars.map(bar => bar.width) == List.filled(2_000, 3_001) + List.filled(2_000, 999)
 }
