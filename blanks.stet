@@ -14,45 +14,45 @@ fn run_on(edit rows: [Row], items: [Item], grid: Grid) {
 // `placed` has the row's cell in each column, whether it's shown or blank. Items that only meet on
 // hidden days can share a lane, so two bars may reach the same blank. The earlier bar gets it.
 fn lengthened(bars: [Segment], items: [Item], cells: [Cell], placed: [Cell]) -> List<Segment> {
-  // How many blanks have been taken on each side of a shown cell, by lane and that cell's column.
-  var taken_before = Map<(Int, Int), Int>(), taken_after = Map<(Int, Int), Int>()
+  // The cell that an end has run on to, by its lane and the shown cell that it ran on from.
+  var firsts = Map<(Int, Int), Int>(), lasts = Map<(Int, Int), Int>()
   var longer = List<Segment>()
   longer.reserve(bars.size)
   for bar in bars {
-    (left, right) = shown_neighbors(bar, cells, placed.size)
-    room = Span {
-      start: left + 1 + (taken_after.get((bar.lane, left)) else 0),
-      end: right - (taken_before.get((bar.lane, right)) else 0),
-    }
-
-    span = covered_part(room, items[bar.item], placed)
-    longer.push(segment_of(items, bar.item, bar.lane, span, placed))
-
-    end = bar.column + bar.width
-    if span.start < bar.column {
-      taken_before[(bar.lane, bar.column)] = bar.column - span.start
-    }
-
-    if span.end > end { taken_after[(bar.lane, end - 1)] = span.end - end }
+    left = shown_before(bar.first, cells)
+    right = shown_after(bar.last, cells)
+    left_limit = lasts.get((bar.lane, left)) else left
+    right_limit = firsts.get((bar.lane, right)) else right
+    long = stretched(bar, left_limit, right_limit, items, placed)
+    if long.first < bar.first { firsts[(bar.lane, bar.first)] = long.first }
+    if long.last > bar.last { lasts[(bar.lane, bar.last)] = long.last }
+    longer.push(long)
   }
 
   longer
 }
 
-// The columns of the nearest shown cells on either side of the bar. Where there's none, it's the
-// column that's just outside the row.
-fn shown_neighbors(bar: Segment, cells: [Cell], width: Size) -> (Int, Int) {
-  before = cells.partition_point(cell => cell.column < bar.column)
-  after = cells.partition_point(cell => cell.column < bar.column + bar.width)
-  left = if before > 0 { cells[before - 1].column } else { -1 }
-  right = if after < cells.size { cells[after].column } else { width }
-  (left, right)
+// The nearest shown cell before this one, or a number that's before any grid.
+fn shown_before(number: Int, cells: [Cell]) -> Int {
+  at = cells.partition_point(cell => cell.number < number)
+  if at > 0 { cells[at - 1].number } else { -1 }
 }
 
-// Those of the room's columns whose cells the item covers.
-fn covered_part(room: Span, item: Item, placed: [Cell]) -> Span {
-  Span {
-    start: max(room.start, placed.partition_point(cell => cell.number < item.first)),
-    end: min(room.end, placed.partition_point(cell => cell.number <= item.last)),
+// The nearest shown cell after this one, or a number that's after any grid.
+fn shown_after(number: Int, cells: [Cell]) -> Int {
+  at = cells.partition_point(cell => cell.number <= number)
+  if at < cells.size { cells[at].number } else { Int.max_value() }
+}
+
+// Draws the bar over all its item's cells that are between the limits, which aren't included.
+fn stretched(bar: Segment, left: Int, right: Int, items: [Item], placed: [Cell]) -> Segment {
+  item = items[bar.item]
+  first = max(item.first, left + 1)
+  last = min(item.last, right - 1)
+  span = Span {
+    start: placed.partition_point(cell => cell.number < first),
+    end: placed.partition_point(cell => cell.number <= last),
   }
+
+  segment_of(items, bar.item, bar.lane, span, placed)
 }
