@@ -68,7 +68,7 @@ fn settle_row(items: [Item], queue: [Int], grid: Grid, hidden: HiddenDays, row: 
     if reaches(item, grid, row) { queue.has(index) }
   }
 
-  claim are_cells_of(result.cells, grid, row) and result.keeps_the_rules(items, grid.lanes)
+  claim result.is_settled(items, grid, row)
 
   usual = lay_out_row(items, queue, shown_cells(grid, hidden, row), grid.lanes, pins_first: false)
   if usual.cells.all(cell => cell.hidden_pins == 0) { return usual }
@@ -103,6 +103,7 @@ fn lay_out_row(
 
   claim are_same_cells(result.cells, old cells)
   claim result.pins_first == pins_first and result.follows_its_order(items, lane_count)
+  claim every bar in result.segments { bar.ends_on(result.cells) }
 
   pieces = cut(items, queue, cells, pins_first)
   leaders = if pins_first { pieces.pinned.partition_point(pinned => pinned) } else { 0 }

@@ -3,27 +3,50 @@
 part of weekbars
 
 fn run_on(edit rows: [Row], items: [Item], grid: Grid) {
+  proved require grid.is_valid() and grid.run_over_blanks and rows.size == row_count(grid)
+  proved require every at, row in rows { row.is_settled(items, grid, at) }
+
+  claim every at, row in rows { row.is_finished(items, grid, at) }
+
   // The cells that have a place are those that would be shown if none were blank.
   filled = Grid { ..grid, hidden_cells: [] }
   hidden = HiddenDays { columns: Set.of(grid.hidden_columns), cells: Set() }
   for at, edit row in rows {
-    row.segments = lengthened(row.segments, items, row.cells, shown_cells(filled, hidden, at))
+    invariant every done in 0..at { rows[done].is_finished(items, grid, done) }
+    invariant every later in at..rows.size { rows[later].is_settled(items, grid, later) }
+
+    placed = shown_cells(filled, hidden, at)
+    spec short = row
+    proof filled_cells_are_places(placed, grid, at)
+    proof settled_row_is_ready(short, items, grid, at, placed)
+    row.segments = lengthened(row.segments, items, row.cells, placed)
+    proof longer_row_is_finished(row, short, items, grid, at, placed)
   }
 }
 
 // `placed` has the row's cell in each column, whether it's shown or blank. Items that only meet on
 // hidden days can share a lane, so two bars may reach the same blank. The earlier bar gets it.
 fn lengthened(bars: [Segment], items: [Item], cells: [Cell], placed: [Cell]) -> List<Segment> {
+  proved require are_in_order(cells) and are_in_order(placed) and are_ready(bars, items, cells)
+  proved require every cell in cells { has_number(placed, cell.number) }
+
+  claim result.size == bars.size and have_run_on(result, bars, items, cells, placed)
+
   // The cell that an end has run on to, by its lane and the shown cell that it ran on from.
   var firsts = Map<(Int, Int), Int>(), lasts = Map<(Int, Int), Int>()
   var longer = List<Segment>()
   longer.reserve(bars.size)
-  for bar in bars {
+  for at, bar in bars {
+    invariant longer.size == at and have_run_on(longer, bars, items, cells, placed)
+    invariant records_firsts(firsts, longer, bars) and records_lasts(lasts, longer, bars)
+
     left = shown_before(bar.first, cells)
     right = shown_after(bar.last, cells)
     left_limit = lasts.get((bar.lane, left)) else left
     right_limit = firsts.get((bar.lane, right)) else right
+    proof limits_are_right(longer, bars, items, cells, placed, firsts, lasts, left, right)
     long = stretched(bar, left_limit, right_limit, items, placed)
+    proof one_more_has_run_on(longer, long, bars, items, cells, placed, left_limit, right_limit)
     if long.first < bar.first { firsts[(bar.lane, bar.first)] = long.first }
     if long.last > bar.last { lasts[(bar.lane, bar.last)] = long.last }
     longer.push(long)
@@ -34,18 +57,33 @@ fn lengthened(bars: [Segment], items: [Item], cells: [Cell], placed: [Cell]) -> 
 
 // The nearest shown cell before this one, or a number that's before any grid.
 fn shown_before(number: Int, cells: [Cell]) -> Int {
+  proved require are_in_order(cells) and number >= 0
+
+  claim is_shown_before(result, number, cells)
+
   at = cells.partition_point(cell => cell.number < number)
   if at > 0 { cells[at - 1].number } else { -1 }
 }
 
 // The nearest shown cell after this one, or a number that's after any grid.
 fn shown_after(number: Int, cells: [Cell]) -> Int {
+  proved require are_in_order(cells) and number < Int.max_value()
+
+  claim is_shown_after(result, number, cells)
+
   at = cells.partition_point(cell => cell.number <= number)
   if at < cells.size { cells[at].number } else { Int.max_value() }
 }
 
 // Draws the bar over all its item's cells that are between the limits, which aren't included.
 fn stretched(bar: Segment, left: Int, right: Int, items: [Item], placed: [Cell]) -> Segment {
+  proved require are_in_order(placed) and 0 <= bar.item < items.size
+  proved require has_number(placed, bar.first) and has_number(placed, bar.last)
+  proved require items[bar.item].first <= bar.first <= bar.last <= items[bar.item].last
+  proved require left < bar.first and bar.last < right
+
+  claim result.extends(bar, items, placed) and fills(result, items[bar.item], left, right, placed)
+
   item = items[bar.item]
   first = max(item.first, left + 1)
   last = min(item.last, right - 1)

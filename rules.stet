@@ -25,13 +25,15 @@ pub spec fn Problem.is_true_of(self, items: [Item], grid: Grid) -> Bool {
   }
 }
 
+// Whether the cell with this number has a place in that row, where it's either shown or blank.
+pub spec fn Grid.places(self, row: Int, number: Int) -> Bool {
+  place = number - row * @cells_per_row
+  0 <= place < @cells_per_row and number < @cell_count and not @hidden_columns.has(place)
+}
+
 // Whether the cell with this number is in that row, and isn't a hidden day.
 pub spec fn Grid.shows(self, row: Int, number: Int) -> Bool {
-  place = number - row * @cells_per_row
-  0 <= place < @cells_per_row
-    and number < @cell_count
-    and not @hidden_columns.has(place)
-    and not @hidden_cells.has(number)
+  @places(row, number) and not @hidden_cells.has(number)
 }
 
 // How many columns are shown before this place in a row.
@@ -78,16 +80,11 @@ pub spec fn Row.fits_in(self, column_count: Int) -> Bool {
 
 pub spec fn Segment.is_over(self, cell: Cell) -> Bool { @column <= cell.column < @column + @width }
 
-// Whether the bar begins and ends on cells of the row, and is only over those that its item covers.
+// Whether the bar is over a cell of the row, and only over those that its item covers.
 pub spec fn follows_item(bar: Segment, item: Item, cells: [Cell]) -> Bool {
-  bar.width >= 1
-    and (any cell in cells { cell.number == bar.first and cell.column == bar.column })
-    and (any cell in cells {
-      cell.number == bar.last and cell.column == bar.column + bar.width - 1
-    })
-    and every cell in cells {
-      if bar.is_over(cell) { item.covers(cell.number) }
-    }
+  (any cell in cells { bar.is_over(cell) }) and every cell in cells {
+    if bar.is_over(cell) { item.covers(cell.number) }
+  }
 }
 
 // Rule 1. All of an item's segments in a row are in one lane, and only the last lane has several.
@@ -335,10 +332,61 @@ pub spec fn only_pins_hide_pins(row: Row, items: [Item], lane_count: Int) -> Boo
   }
 }
 
+// Rules 1 to 9, which are the same whether or not bars run on.
 pub spec fn Row.keeps_the_rules(self, items: [Item], lane_count: Int) -> Bool {
   @follows_its_order(items, lane_count)
     and pins_go_first_where_needed(self, items, lane_count)
     and only_pins_hide_pins(self, items, lane_count)
+}
+
+// Whether a bar may start or end on the cell with this number, and if so is drawn in this column.
+pub spec fn Grid.allows_end(self, row: Int, number: Int, column: Int) -> Bool {
+  (if @run_over_blanks { @places(row, number) } else { @shows(row, number) })
+    and column == @column_of(number - row * @cells_per_row)
+}
+
+// Rule 10, for where a bar may end.
+pub spec fn ends_are_allowed(row: Row, items: [Item], grid: Grid, at: Int) -> Bool {
+  every bar in row.segments {
+    0 <= bar.item < items.size
+      and items[bar.item].first <= bar.first <= bar.last <= items[bar.item].last
+      and grid.allows_end(at, bar.first, bar.column)
+      and grid.allows_end(at, bar.last, bar.column + bar.width - 1)
+  }
+}
+
+pub spec fn Segment.includes(self, number: Int) -> Bool { @first <= number <= @last }
+
+// Whether the bar could get to this cell without taking in another that's shown.
+pub spec fn Segment.could_reach(self, number: Int, cells: [Cell]) -> Bool {
+  every cell in cells {
+    not (number <= cell.number < @first or @last < cell.number <= number)
+  }
+}
+
+// Whether one of the first n bars has this cell in this lane.
+pub spec fn is_taken(number: Int, lane: Int, bars: [Segment], n: Int) -> Bool {
+  n <= bars.size and any j in 0..n { bars[j].lane == lane and bars[j].includes(number) }
+}
+
+// Rule 10, for how far a bar runs on. It has each blank of its item that it could reach, unless an
+// earlier bar in its lane does.
+pub spec fn bars_run_on(row: Row, items: [Item], grid: Grid, at: Int) -> Bool {
+  every i, bar in row.segments {
+    0 <= bar.item < items.size and every number in 0..grid.cell_count {
+      if grid.places(at, number)
+          and items[bar.item].covers(number)
+          and bar.could_reach(number, row.cells) {
+        bar.includes(number) or is_taken(number, bar.lane, row.segments, i)
+      }
+    }
+  }
+}
+
+// Rule 10, for the grid's row number `at`.
+pub spec fn Row.has_right_ends(self, items: [Item], grid: Grid, at: Int) -> Bool {
+  ends_are_allowed(self, items, grid, at)
+    and if grid.run_over_blanks { bars_run_on(self, items, grid, at) }
 }
 
 // The rules leave nothing to the code's choice. If one is loosened so that they do, this fails.
@@ -346,13 +394,12 @@ pub proof fn only_one_row_keeps_the_rules(a: Row, b: Row, items: [Item], grid: G
   require grid.is_valid()
   require are_cells_of(a.cells, grid, at) and a.keeps_the_rules(items, grid.lanes)
   require are_cells_of(b.cells, grid, at) and b.keeps_the_rules(items, grid.lanes)
+  require a.has_right_ends(items, grid, at) and b.has_right_ends(items, grid, at)
 
   claim a == b
 
-  cells_agree(a.cells, b.cells, grid, at)
-  orders_agree(a, b, items, grid.lanes)
-  orders_agree(b, a, items, grid.lanes)
-  rows_agree(a, b, items, grid.lanes)
+  only_ends_can_differ(a, b, items, grid, at)
+  ends_agree(a, b, items, grid, at, a.segments.size)
 }
 
 // Whether these are the same items, with none of them pinned.
@@ -373,10 +420,13 @@ pub proof fn pins_only_change_rows_that_need_them(
   require grid.is_valid() and are_without_pins(unpinned, items)
   require are_cells_of(row.cells, grid, at) and row.keeps_the_rules(items, grid.lanes)
   require are_cells_of(plain.cells, grid, at) and plain.keeps_the_rules(unpinned, grid.lanes)
+  require row.has_right_ends(items, grid, at) and plain.has_right_ends(unpinned, grid, at)
 
   claim row.pins_first == plain.hides_a_pin(items)
   claim if not plain.hides_a_pin(items) { row == plain }
 
+  pins_move_no_ends(row, items, unpinned, grid, at)
+  pins_move_no_ends(plain, unpinned, items, grid, at)
   if not row.pins_first {
     pins_in_view_change_nothing(row, items, unpinned, grid.lanes)
     only_one_row_keeps_the_rules(row, plain, unpinned, grid, at)

@@ -7,7 +7,7 @@ must not panic
 import ./lanes { Span }
 
 part cells, bars, blanks, rules, proofs/steps, proofs/rows, proofs/counting, proofs/columns
-part proofs/unique, proofs/pins
+part proofs/unique, proofs/pins, proofs/blanks, proofs/ends
 
 // Something that covers the cells from first to last, both included. It may begin before the grid
 // or end after it. The layout refers to an item by its index in the list that it was given.
@@ -123,6 +123,10 @@ pub fn lay_out(items: [Item], grid: Grid) -> Layout fails Problem {
     every row in result.rows { row.keeps_the_rules(items, grid.lanes) }
   }
 
+  claim if succeeds {
+    every at, row in result.rows { row.has_right_ends(items, grid, at) }
+  }
+
   // column_count is how many columns aren't hidden, and nothing is drawn outside them.
   claim if succeeds { result.column_count == grid.column_of(grid.cells_per_row) }
   claim if succeeds {
@@ -137,12 +141,16 @@ pub fn lay_out(items: [Item], grid: Grid) -> Layout fails Problem {
   hidden = HiddenDays { columns: Set.of(grid.hidden_columns), cells: Set.of(grid.hidden_cells) }
   var rows = List<Row>()
   for row, queue in queues_by_row(items, grid) {
-    invariant rows.size == row and every at, done in rows { are_cells_of(done.cells, grid, at) }
+    invariant rows.size == row and every at, done in rows { done.is_settled(items, grid, at) }
 
     rows.push(settle_row(items, queue, grid, hidden, row))
   }
 
   if grid.run_over_blanks { run_on(edit rows, items, grid) }
+  prove every at, row in rows { row.is_finished(items, grid, at) } by {
+    if not grid.run_over_blanks { settled_row_is_finished(row, items, grid, at) }
+  }
+
   proof rows_fit(rows, items, grid)
   Layout { column_count: column_count(grid, hidden), rows }
 }

@@ -17,14 +17,14 @@ proof fn each_member_hides_a_column(members: [Int], grid: Grid, n: Int) {
 }
 
 proof fn row_fits(row: Row, items: [Item], grid: Grid, at: Int) {
-  require are_cells_of(row.cells, grid, at) and bars_keep_to_one_lane(row, items, grid.lanes)
+  require are_cells_of(row.cells, grid, at) and ends_are_allowed(row, items, grid, at)
 
   claim row.fits_in(grid.column_of(grid.cells_per_row))
 }
 
 proof fn rows_fit(rows: [Row], items: [Item], grid: Grid) {
   require every at, row in rows {
-    are_cells_of(row.cells, grid, at) and bars_keep_to_one_lane(row, items, grid.lanes)
+    are_cells_of(row.cells, grid, at) and ends_are_allowed(row, items, grid, at)
   }
 
   claim every at, row in rows { row.fits_in(grid.column_of(grid.cells_per_row)) } by {

@@ -34,6 +34,7 @@ proof fn row_follows_its_order(
   require is_made_from(row, items, pieces, plan) and plan.is_fair(pieces, lane_count)
 
   claim row.follows_its_order(items, lane_count)
+  claim every bar in row.segments { bar.ends_on(row.cells) }
 
   prove upper_bars_are_whole(row, items, lane_count)
 

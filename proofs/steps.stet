@@ -4,6 +4,19 @@ part of weekbars
 
 spec fn Cell.hides_nothing(self) -> Bool { @hidden.is_empty() and @hidden_pins == 0 }
 
+// Whether this is the grid's row number `at`, before any bar has run on.
+spec fn Row.is_settled(self, items: [Item], grid: Grid, at: Int) -> Bool {
+  are_cells_of(@cells, grid, at)
+    and @keeps_the_rules(items, grid.lanes)
+    and every bar in @segments { bar.ends_on(@cells) }
+}
+
+spec fn Row.is_finished(self, items: [Item], grid: Grid, at: Int) -> Bool {
+  are_cells_of(@cells, grid, at)
+    and @keeps_the_rules(items, grid.lanes)
+    and @has_right_ends(items, grid, at)
+}
+
 // Whether these are indexes of different items, in the order that they choose lanes.
 spec fn is_queue(queue: [Int], items: [Item], pins_first: Bool) -> Bool {
   (every index in queue { 0 <= index < items.size }) and every i in 0..queue.size {
@@ -95,6 +108,13 @@ spec fn shows(pieces: Pieces, plan: Plan, at: Int, place: Int) -> Bool {
     and not hides(pieces, plan, at, place)
 }
 
+// Whether the bar begins and ends on these cells.
+spec fn Segment.ends_on(self, cells: [Cell]) -> Bool {
+  @width >= 1
+    and (any cell in cells { cell.number == @first and cell.column == @column })
+    and any cell in cells { cell.number == @last and cell.column == @column + @width - 1 }
+}
+
 // Whether the bar is one of those for piece number at.
 spec fn draws(
   bar: Segment,
@@ -109,6 +129,7 @@ spec fn draws(
     and bar.item == pieces.owners[at]
     and bar.lane == (plan.assigned[at] else plan.last_lane)
     and 0 <= bar.item < items.size
+    and bar.ends_on(cells)
     and follows_item(bar, items[bar.item], cells)
     and bar.continues_before == (items[bar.item].first < bar.first)
     and bar.continues_after == (bar.last < items[bar.item].last)

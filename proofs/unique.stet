@@ -1,5 +1,5 @@
 // Shows that two rows which keep the rules have the same order, then the same upper lanes, then the
-// same counts, and then the same bars.
+// same counts, and then bars over the same shown cells.
 
 part of weekbars
 
@@ -177,10 +177,22 @@ proof fn is_inside(
     and bar.is_over(a.cells[place])
     and other.is_over(a.cells[place])
 
-  claim other.first <= bar.first and bar.last <= other.last
-  claim other.column <= bar.column and bar.column + bar.width <= other.column + other.width
+  claim every cell in b.cells {
+    if bar.is_over(cell) { other.is_over(cell) }
+  }
 
   reaches_as_far(other, bar, items[bar.item], b.cells, place)
+}
+
+// Whether the two bars differ at most in how far they run on over blanks.
+spec fn Segment.matches(self, other: Segment, cells: [Cell]) -> Bool {
+  @item == other.item
+    and @lane == other.lane
+    and every cell in cells { @is_over(cell) == other.is_over(cell) }
+}
+
+spec fn has_match(bars: [Segment], bar: Segment, cells: [Cell]) -> Bool {
+  any other in bars { bar.matches(other, cells) }
 }
 
 proof fn bars_agree(a: Row, b: Row, items: [Item], lane_count: Int, bar: Segment) {
@@ -188,14 +200,14 @@ proof fn bars_agree(a: Row, b: Row, items: [Item], lane_count: Int, bar: Segment
   require passes_on_upper_lanes(a, b, lane_count) and passes_on_upper_lanes(b, a, lane_count)
   require passes_on_counts(a, b) and passes_on_counts(b, a)
 
-  claim b.segments.has(bar)
+  claim has_match(b.segments, bar, a.cells)
 
   prove every place, cell in a.cells {
-    if bar.is_over(cell) { b.segments.has(bar) }
+    if bar.is_over(cell) { has_match(b.segments, bar, a.cells) }
   } by {
     is_shown_or_hidden(b, items, bar.item, place)
     prove every other in b.segments {
-      if other.item == bar.item and other.is_over(cell) { other == bar }
+      if other.item == bar.item and other.is_over(cell) { bar.matches(other, a.cells) }
     } by {
       is_inside(a, b, items, lane_count, bar, other, place)
       is_inside(b, a, items, lane_count, other, bar, place)
@@ -203,25 +215,79 @@ proof fn bars_agree(a: Row, b: Row, items: [Item], lane_count: Int, bar: Segment
   }
 }
 
-proof fn rows_agree(a: Row, b: Row, items: [Item], lane_count: Int) {
+// Whether the bar is listed before the other, going only by their items and their shown cells.
+spec fn Segment.leads(self, other: Segment, row: Row, items: [Item]) -> Bool {
+  if @item != other.item {
+    return chooses_before(@item, other.item, items, row.pins_first)
+  }
+
+  every cell in row.cells {
+    every later in row.cells {
+      if @is_over(cell) and other.is_over(later) { cell.column < later.column }
+    }
+  }
+}
+
+spec fn are_listed_in_turn(bars: [Segment], row: Row, items: [Item]) -> Bool {
+  every i, bar in bars {
+    (any cell in row.cells { bar.is_over(cell) })
+      and every j in 0..i { bars[j].leads(bar, row, items) }
+  }
+}
+
+// Two lists that are in the same order, and have the same bars, have them at the same indexes.
+proof fn bars_line_up(a: [Segment], b: [Segment], row: Row, items: [Item], n: Int) {
+  require are_listed_in_turn(a, row, items) and are_listed_in_turn(b, row, items)
+  require every bar in a { has_match(b, bar, row.cells) }
+  require every bar in b { has_match(a, bar, row.cells) }
+  require 0 <= n <= a.size
+
+  claim n <= b.size and every i in 0..n { a[i].matches(b[i], row.cells) }
+
+  if n == 0 { return }
+  bars_line_up(a, b, row, items, n - 1)
+  spec next = n - 1
+  prove every k in 0..next { not a[next].matches(b[k], row.cells) } by {
+    prove a[k].leads(a[next], row, items) and a[k].matches(b[k], row.cells)
+  }
+
+  prove next < b.size
+  prove every k in 0..next { not b[next].matches(a[k], row.cells) } by {
+    prove b[k].leads(b[next], row, items) and a[k].matches(b[k], row.cells)
+  }
+
+  prove every k in n..b.size {
+    every m in n..a.size {
+      not (a[next].matches(b[k], row.cells) and b[next].matches(a[m], row.cells))
+    }
+  } by {
+    prove a[next].leads(a[m], row, items) and b[next].leads(b[k], row, items)
+  }
+
+  prove a[next].matches(b[next], row.cells)
+}
+
+// Whether the rows differ at most in how far their bars run on over blanks.
+spec fn Row.matches(self, other: Row) -> Bool {
+  @cells == other.cells
+    and @pins_first == other.pins_first
+    and @segments.size == other.segments.size
+    and every i, bar in @segments { bar.matches(other.segments[i], @cells) }
+}
+
+proof fn bars_are_listed_in_turn(row: Row, items: [Item], lane_count: Int) {
+  require bars_keep_to_one_lane(row, items, lane_count) and bars_are_apart(row, lane_count)
+  require lists_are_in_order(row, items)
+
+  claim are_listed_in_turn(row.segments, row, items)
+}
+
+proof fn hidden_items_agree(a: Row, b: Row, items: [Item], lane_count: Int) {
   require are_both_right(a, b, items, lane_count)
+  require passes_on_counts(a, b) and passes_on_counts(b, a)
 
-  claim a == b
+  claim a.cells == b.cells
 
-  all_upper_lanes_agree(a, b, items, lane_count)
-  all_upper_lanes_agree(b, a, items, lane_count)
-  counts_agree(a, b, items, lane_count)
-  counts_agree(b, a, items, lane_count)
-  prove every bar in a.segments { b.segments.has(bar) } by {
-    bars_agree(a, b, items, lane_count, bar)
-  }
-
-  // The same goes the other way round.
-  prove every bar in b.segments { a.segments.has(bar) } by {
-    bars_agree(b, a, items, lane_count, bar)
-  }
-
-  same_members_sorted(a.segments, b.segments, (x, y) => x.precedes(y, items, a.pins_first))
   prove every place in 0..a.cells.size { a.cells[place].hidden == b.cells[place].hidden } by {
     same_members_sorted(
       a.cells[place].hidden,
@@ -229,6 +295,31 @@ proof fn rows_agree(a: Row, b: Row, items: [Item], lane_count: Int) {
       (x, y) => chooses_before(x, y, items, a.pins_first),
     )
   }
+}
+
+proof fn rows_agree(a: Row, b: Row, items: [Item], lane_count: Int) {
+  require are_both_right(a, b, items, lane_count)
+
+  claim a.matches(b)
+
+  all_upper_lanes_agree(a, b, items, lane_count)
+  all_upper_lanes_agree(b, a, items, lane_count)
+  counts_agree(a, b, items, lane_count)
+  counts_agree(b, a, items, lane_count)
+  hidden_items_agree(a, b, items, lane_count)
+  prove every bar in a.segments { has_match(b.segments, bar, a.cells) } by {
+    bars_agree(a, b, items, lane_count, bar)
+  }
+
+  // The same goes the other way round.
+  prove every bar in b.segments { has_match(a.segments, bar, b.cells) } by {
+    bars_agree(b, a, items, lane_count, bar)
+  }
+
+  bars_are_listed_in_turn(a, items, lane_count)
+  bars_are_listed_in_turn(b, items, lane_count)
+  bars_line_up(a.segments, b.segments, a, items, a.segments.size)
+  bars_line_up(b.segments, a.segments, a, items, b.segments.size)
 }
 
 // If pins didn't go first in row b, it would be the very row whose hidden pin sent them first in a.
@@ -253,4 +344,17 @@ proof fn cells_agree(a: [Cell], b: [Cell], grid: Grid, at: Int) {
   claim are_same_cells(a, b)
 
   same_members_sorted(a.map(cell => cell.number), b.map(cell => cell.number), (x, y) => x < y)
+}
+
+proof fn only_ends_can_differ(a: Row, b: Row, items: [Item], grid: Grid, at: Int) {
+  require grid.is_valid()
+  require are_cells_of(a.cells, grid, at) and a.keeps_the_rules(items, grid.lanes)
+  require are_cells_of(b.cells, grid, at) and b.keeps_the_rules(items, grid.lanes)
+
+  claim a.matches(b)
+
+  cells_agree(a.cells, b.cells, grid, at)
+  orders_agree(a, b, items, grid.lanes)
+  orders_agree(b, a, items, grid.lanes)
+  rows_agree(a, b, items, grid.lanes)
 }

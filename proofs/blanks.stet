@@ -1,0 +1,392 @@
+// Shows that a row whose bars have run on still keeps the rules, and has the right ends.
+
+part of weekbars
+
+proof fn settled_ends_are_allowed(row: Row, items: [Item], grid: Grid, at: Int) {
+  require are_cells_of(row.cells, grid, at) and bars_keep_to_one_lane(row, items, grid.lanes)
+  require every bar in row.segments { bar.ends_on(row.cells) }
+
+  claim ends_are_allowed(row, items, grid, at)
+}
+
+proof fn settled_row_is_finished(row: Row, items: [Item], grid: Grid, at: Int) {
+  require row.is_settled(items, grid, at) and not grid.run_over_blanks
+
+  claim row.is_finished(items, grid, at)
+
+  settled_ends_are_allowed(row, items, grid, at)
+}
+
+spec fn has_number(cells: [Cell], number: Int) -> Bool {
+  any cell in cells { cell.number == number }
+}
+
+// Whether the bars start and end on shown cells that their items cover, and don't overlap.
+spec fn are_ready(bars: [Segment], items: [Item], cells: [Cell]) -> Bool {
+  every i, bar in bars {
+    0 <= bar.item < items.size
+      and items[bar.item].first <= bar.first <= bar.last <= items[bar.item].last
+      and has_number(cells, bar.first)
+      and has_number(cells, bar.last)
+      and every j in 0..i { bar.shares_no_cell_with(bars[j]) }
+  }
+}
+
+// Whether this is the other bar, drawn over as much of its item or more.
+spec fn Segment.extends(self, bar: Segment, items: [Item], placed: [Cell]) -> Bool {
+  @item == bar.item
+    and @lane == bar.lane
+    and 0 <= @item < items.size
+    and items[@item].first <= @first <= bar.first
+    and bar.last <= @last <= items[@item].last
+    and @ends_on(placed)
+    and @continues_before == (items[@item].first < @first)
+    and @continues_after == (@last < items[@item].last)
+}
+
+// Whether `long` is the bar, run on as far as it can after the first n of `longer` have.
+spec fn has_run_on(
+  long: Segment,
+  bar: Segment,
+  longer: [Segment],
+  n: Int,
+  items: [Item],
+  cells: [Cell],
+  placed: [Cell],
+) -> Bool {
+  n <= longer.size
+    and long.extends(bar, items, placed)
+    and (every cell in cells { long.includes(cell.number) == bar.includes(cell.number) })
+    and (every j in 0..n { long.shares_no_cell_with(longer[j]) })
+    and every cell in placed {
+      if items[bar.item].covers(cell.number) and long.could_reach(cell.number, cells) {
+        long.includes(cell.number) or is_taken(cell.number, bar.lane, longer, n)
+      }
+    }
+}
+
+spec fn have_run_on(
+  longer: [Segment],
+  bars: [Segment],
+  items: [Item],
+  cells: [Cell],
+  placed: [Cell],
+) -> Bool {
+  longer.size <= bars.size
+    and every i, long in longer { has_run_on(long, bars[i], longer, i, items, cells, placed) }
+}
+
+// Whether the map has just the first cells of the bars that have run on to the left.
+spec fn records_firsts(firsts: Map<(Int, Int), Int>, longer: [Segment], bars: [Segment]) -> Bool {
+  longer.size <= bars.size
+    and (every j, long in longer {
+      (firsts.get((bars[j].lane, bars[j].first)) else bars[j].first) == long.first
+    })
+    and every key, _ in firsts {
+      any j in 0..longer.size { key == (bars[j].lane, bars[j].first) }
+    }
+}
+
+// The same, for the last cells.
+spec fn records_lasts(lasts: Map<(Int, Int), Int>, longer: [Segment], bars: [Segment]) -> Bool {
+  longer.size <= bars.size
+    and (every j, long in longer {
+      (lasts.get((bars[j].lane, bars[j].last)) else bars[j].last) == long.last
+    })
+    and every key, _ in lasts {
+      any j in 0..longer.size { key == (bars[j].lane, bars[j].last) }
+    }
+}
+
+// Whether the next bar's lane is free just between these limits, which aren't included, as far as
+// the bar could reach.
+spec fn is_room(left: Int, right: Int, bar: Segment, longer: [Segment], cells: [Cell]) -> Bool {
+  -1 <= left < bar.first <= bar.last < right
+    and (every cell in cells {
+      if left < cell.number < right { bar.includes(cell.number) }
+    })
+    and (every long in longer {
+      if long.lane == bar.lane { long.last <= left or right <= long.first }
+    })
+    and every number in 0..Int.max_value() {
+      if bar.could_reach(number, cells) {
+        left < number < right or is_taken(number, bar.lane, longer, longer.size)
+      }
+    }
+}
+
+spec fn is_shown_before(left: Int, number: Int, cells: [Cell]) -> Bool {
+  -1 <= left < number
+    and (left == -1 or has_number(cells, left))
+    and every cell in cells { not (left < cell.number < number) }
+}
+
+spec fn is_shown_after(right: Int, number: Int, cells: [Cell]) -> Bool {
+  number < right
+    and (right == Int.max_value() or has_number(cells, right))
+    and every cell in cells { not (number < cell.number < right) }
+}
+
+proof fn limits_are_right(
+  longer: [Segment],
+  bars: [Segment],
+  items: [Item],
+  cells: [Cell],
+  placed: [Cell],
+  firsts: Map<(Int, Int), Int>,
+  lasts: Map<(Int, Int), Int>,
+  left: Int,
+  right: Int,
+) {
+  require longer.size < bars.size and are_in_order(cells) and are_ready(bars, items, cells)
+  require have_run_on(longer, bars, items, cells, placed)
+  require records_firsts(firsts, longer, bars) and records_lasts(lasts, longer, bars)
+  require is_shown_before(left, bars[longer.size].first, cells)
+  require is_shown_after(right, bars[longer.size].last, cells)
+
+  spec bar = bars[longer.size]
+  spec left_limit = lasts.get((bar.lane, left)) else left
+  spec right_limit = firsts.get((bar.lane, right)) else right
+
+  claim is_room(left_limit, right_limit, bar, longer, cells)
+
+  prove every j, long in longer {
+    if long.lane == bar.lane and bars[j].last < bar.first { long.last < bar.first }
+  }
+
+  prove every j, long in longer {
+    if long.lane == bar.lane and bar.last < bars[j].first { bar.last < long.first }
+  }
+
+  prove left <= left_limit < bar.first
+  prove bar.last < right_limit <= right
+  prove every j, long in longer {
+    if long.lane == bar.lane and bars[j].last < bar.first { long.last <= left_limit }
+  }
+
+  prove every j, long in longer {
+    if long.lane == bar.lane and bar.last < bars[j].first { right_limit <= long.first }
+  }
+
+  prove every number in left + 1..left_limit + 1 { is_taken(number, bar.lane, longer, longer.size) }
+  prove every number in right_limit..right { is_taken(number, bar.lane, longer, longer.size) }
+}
+
+spec fn fills(long: Segment, item: Item, left: Int, right: Int, placed: [Cell]) -> Bool {
+  left < long.first and long.last < right and every cell in placed {
+    if left < cell.number < right and item.covers(cell.number) { long.includes(cell.number) }
+  }
+}
+
+proof fn one_more_has_run_on(
+  longer: [Segment],
+  long: Segment,
+  bars: [Segment],
+  items: [Item],
+  cells: [Cell],
+  placed: [Cell],
+  left: Int,
+  right: Int,
+) {
+  require longer.size < bars.size and have_run_on(longer, bars, items, cells, placed)
+  require are_in_order(placed) and is_room(left, right, bars[longer.size], longer, cells)
+  require long.extends(bars[longer.size], items, placed)
+  require fills(long, items[long.item], left, right, placed)
+
+  claim have_run_on(longer + [long], bars, items, cells, placed)
+
+  spec bar = bars[longer.size]
+  spec all = longer + [long]
+  prove every cell in placed {
+    if long.could_reach(cell.number, cells) { bar.could_reach(cell.number, cells) }
+  }
+
+  prove has_run_on(long, bar, longer, longer.size, items, cells, placed)
+  prove every i, each in all { has_run_on(each, bars[i], all, i, items, cells, placed) } by {
+    prove has_run_on(each, bars[i], longer, i, items, cells, placed)
+    prove every cell in placed {
+      if is_taken(cell.number, each.lane, longer, i) { is_taken(cell.number, each.lane, all, i) }
+    }
+  }
+}
+
+// Whether these are all the cells that have a place in that row, in their columns.
+spec fn are_places_of(placed: [Cell], grid: Grid, at: Int) -> Bool {
+  are_in_order(placed)
+    and (every cell in placed { grid.puts(at, cell.number, cell.column) })
+    and every number in 0..grid.cell_count {
+      if grid.places(at, number) { has_number(placed, number) }
+    }
+}
+
+proof fn filled_cells_are_places(placed: [Cell], grid: Grid, at: Int) {
+  require are_cells_of(placed, Grid { ..grid, hidden_cells: [] }, at)
+
+  claim are_places_of(placed, grid, at)
+}
+
+proof fn settled_row_is_ready(row: Row, items: [Item], grid: Grid, at: Int, placed: [Cell]) {
+  require row.is_settled(items, grid, at) and are_places_of(placed, grid, at)
+
+  claim are_ready(row.segments, items, row.cells)
+  claim every cell in row.cells { has_number(placed, cell.number) }
+
+  settled_ends_are_allowed(row, items, grid, at)
+  numbers_are_right(row, items, grid, at)
+}
+
+proof fn counts_match(a: [Segment], b: [Segment], cell: Cell, index: Int) {
+  require a.size == b.size
+  require every i in 0..a.size {
+    a[i].item == b[i].item and a[i].is_over(cell) == b[i].is_over(cell)
+  }
+
+  claim a.count(bar => bar.item == index and bar.is_over(cell))
+    == b.count(bar => bar.item == index and bar.is_over(cell))
+
+  if a.size > 0 { counts_match(a[..a.size - 1], b[..b.size - 1], cell, index) }
+}
+
+proof fn items_still_appear_once(row: Row, short: Row, items: [Item]) {
+  require row.matches(short) and each_item_appears_once(short, items)
+
+  claim each_item_appears_once(row, items)
+
+  prove every cell in row.cells {
+    every index in 0..items.size {
+      row.segments.count(bar => bar.item == index and bar.is_over(cell))
+        == short.segments.count(bar => bar.item == index and bar.is_over(cell))
+    }
+  } by {
+    counts_match(row.segments, short.segments, cell, index)
+  }
+}
+
+proof fn is_still_kept_from(lane: Int, index: Int, row: Row, short: Row, items: [Item]) {
+  require row.matches(short) and 0 <= index < items.size
+
+  claim if is_kept_from(lane, index, short, items) { is_kept_from(lane, index, row, items) }
+  claim if has_a_pin_in_its_way(lane, index, short, items) {
+    has_a_pin_in_its_way(lane, index, row, items)
+  }
+}
+
+proof fn lanes_are_still_fair(row: Row, short: Row, items: [Item], lane_count: Int) {
+  require row.matches(short) and bars_are_as_high_as_they_can_be(short, items)
+  require hidden_items_had_no_room(short, items, lane_count)
+  require only_pins_hide_pins(short, items, lane_count)
+
+  claim bars_are_as_high_as_they_can_be(row, items)
+  claim hidden_items_had_no_room(row, items, lane_count)
+  claim only_pins_hide_pins(row, items, lane_count)
+
+  prove every index in 0..items.size {
+    every lane: Int {
+      (if is_kept_from(lane, index, short, items) { is_kept_from(lane, index, row, items) })
+        and if has_a_pin_in_its_way(lane, index, short, items) {
+          has_a_pin_in_its_way(lane, index, row, items)
+        }
+    }
+  } by {
+    is_still_kept_from(lane, index, row, short, items)
+  }
+}
+
+proof fn lists_are_still_in_order(row: Row, short: Row, items: [Item], lane_count: Int) {
+  require row.matches(short) and bars_keep_to_one_lane(short, items, lane_count)
+  require bars_are_apart(short, lane_count) and bars_are_apart(row, lane_count)
+  require lists_are_in_order(short, items)
+
+  claim lists_are_in_order(row, items)
+}
+
+proof fn bars_are_still_whole(row: Row, short: Row, items: [Item], lane_count: Int) {
+  require row.matches(short) and bars_keep_to_one_lane(short, items, lane_count)
+  require upper_bars_are_whole(short, items, lane_count)
+  require bars_are_as_long_as_they_can_be(short, items)
+
+  claim bars_keep_to_one_lane(row, items, lane_count)
+  claim upper_bars_are_whole(row, items, lane_count)
+  claim bars_are_as_long_as_they_can_be(row, items)
+}
+
+proof fn counts_are_still_right(row: Row, short: Row, items: [Item], lane_count: Int) {
+  require row.matches(short) and hidden_pins_are_counted(short, items)
+  require counts_have_room(short, lane_count) and counts_are_real(short, items, lane_count)
+  require pins_go_first_where_needed(short, items, lane_count)
+
+  claim counts_have_room(row, lane_count) and counts_are_real(row, items, lane_count)
+  claim hidden_pins_are_counted(row, items) and pins_go_first_where_needed(row, items, lane_count)
+}
+
+// Only the rules about overlaps and marks can tell how far a bar runs on.
+proof fn matching_row_keeps_the_rules(row: Row, short: Row, items: [Item], lane_count: Int) {
+  require row.matches(short) and short.keeps_the_rules(items, lane_count)
+  require bars_are_apart(row, lane_count) and marks_are_right(row, items)
+
+  claim row.keeps_the_rules(items, lane_count)
+
+  bars_are_still_whole(row, short, items, lane_count)
+  counts_are_still_right(row, short, items, lane_count)
+  items_still_appear_once(row, short, items)
+  cells_add_up(row, items, lane_count)
+  lanes_are_still_fair(row, short, items, lane_count)
+  lists_are_still_in_order(row, short, items, lane_count)
+}
+
+spec fn is_run_on_from(row: Row, short: Row, items: [Item], placed: [Cell]) -> Bool {
+  row.cells == short.cells
+    and row.pins_first == short.pins_first
+    and row.segments.size == short.segments.size
+    and are_ready(short.segments, items, short.cells)
+    and have_run_on(row.segments, short.segments, items, short.cells, placed)
+}
+
+proof fn longer_ends_are_right(
+  row: Row,
+  short: Row,
+  items: [Item],
+  grid: Grid,
+  at: Int,
+  placed: [Cell],
+) {
+  require grid.run_over_blanks and are_places_of(placed, grid, at)
+  require is_run_on_from(row, short, items, placed)
+
+  claim row.has_right_ends(items, grid, at) and marks_are_right(row, items)
+}
+
+proof fn longer_bars_are_apart(
+  row: Row,
+  short: Row,
+  items: [Item],
+  lane_count: Int,
+  placed: [Cell],
+) {
+  require are_in_order(placed) and is_run_on_from(row, short, items, placed)
+  require bars_are_apart(short, lane_count)
+
+  claim bars_are_apart(row, lane_count)
+}
+
+proof fn longer_row_is_finished(
+  row: Row,
+  short: Row,
+  items: [Item],
+  grid: Grid,
+  at: Int,
+  placed: [Cell],
+) {
+  require grid.run_over_blanks and are_places_of(placed, grid, at)
+  require short.is_settled(items, grid, at) and is_run_on_from(row, short, items, placed)
+
+  claim row.is_finished(items, grid, at)
+
+  longer_ends_are_right(row, short, items, grid, at, placed)
+  longer_bars_are_apart(row, short, items, grid.lanes, placed)
+  settled_ends_are_allowed(short, items, grid, at)
+  numbers_are_right(short, items, grid, at)
+  numbers_are_right(row, items, grid, at)
+  prove row.matches(short)
+  matching_row_keeps_the_rules(row, short, items, grid.lanes)
+}
