@@ -435,3 +435,31 @@ pub proof fn pins_only_change_rows_that_need_them(
     only_one_row_keeps_the_rules(row, plain, items, grid, at)
   }
 }
+
+// Whether the bar is the other one, in the same lane, with ends that are no closer together.
+pub spec fn Segment.lengthens(self, short: Segment) -> Bool {
+  @item == short.item
+    and @lane == short.lane
+    and @first <= short.first
+    and short.last <= @last
+    and @column <= short.column
+    and short.column + short.width <= @column + @width
+}
+
+// Rule 11, as a caller would check it: by laying the row out again, for a grid that doesn't ask.
+pub proof fn running_on_only_lengthens(row: Row, plain: Row, items: [Item], grid: Grid, at: Int) {
+  spec usual = Grid { ..grid, run_over_blanks: false }
+
+  require grid.is_valid()
+  require are_cells_of(row.cells, grid, at) and row.keeps_the_rules(items, grid.lanes)
+  require are_cells_of(plain.cells, usual, at) and plain.keeps_the_rules(items, grid.lanes)
+  require row.has_right_ends(items, grid, at) and plain.has_right_ends(items, usual, at)
+
+  claim row.cells == plain.cells and row.pins_first == plain.pins_first
+  claim row.segments.size == plain.segments.size
+  claim every i, bar in row.segments { bar.lengthens(plain.segments[i]) }
+
+  only_ends_can_differ(row, plain, items, grid, at)
+  numbers_are_right(row, items, grid, at)
+  ends_are_shown(plain, items, usual, at)
+}

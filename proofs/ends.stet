@@ -127,3 +127,9 @@ proof fn ends_agree(a: Row, b: Row, items: [Item], grid: Grid, at: Int, n: Int) 
   has_its_end(b, a, items, grid, at, i, b.segments[i].last)
   prove a.segments[i] == b.segments[i]
 }
+
+proof fn ends_are_shown(row: Row, items: [Item], grid: Grid, at: Int) {
+  require not grid.run_over_blanks and row.is_finished(items, grid, at)
+
+  claim every bar in row.segments { bar.ends_on(row.cells) }
+}
