@@ -12,9 +12,6 @@ fn run_on(edit rows: [Row], items: [Item], grid: Grid) {
   filled = Grid { ..grid, hidden_cells: [] }
   hidden = HiddenDays { columns: Set.of(grid.hidden_columns), cells: Set() }
   for at, edit row in rows {
-    invariant every done in 0..at { rows[done].is_finished(items, grid, done) }
-    invariant every later in at..rows.size { rows[later].is_settled(items, grid, later) }
-
     placed = shown_cells(filled, hidden, at)
     spec short = row
     proof filled_cells_are_places(placed, grid, at)

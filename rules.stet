@@ -425,12 +425,14 @@ pub proof fn pins_only_change_rows_that_need_them(
   claim row.pins_first == plain.hides_a_pin(items)
   claim if not plain.hides_a_pin(items) { row == plain }
 
-  pins_move_no_ends(row, items, unpinned, grid, at)
   pins_move_no_ends(plain, unpinned, items, grid, at)
+
+  // A row that hides no pin keeps the rules for both lists of items, so it's the other row.
   if not row.pins_first {
     pins_in_view_change_nothing(row, items, unpinned, grid.lanes)
     only_one_row_keeps_the_rules(row, plain, unpinned, grid, at)
   } else if not plain.hides_a_pin(items) {
+    // The same goes the other way round.
     pins_in_view_change_nothing(plain, unpinned, items, grid.lanes)
     only_one_row_keeps_the_rules(row, plain, items, grid, at)
   }

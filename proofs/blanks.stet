@@ -2,19 +2,10 @@
 
 part of weekbars
 
-proof fn settled_ends_are_allowed(row: Row, items: [Item], grid: Grid, at: Int) {
-  require are_cells_of(row.cells, grid, at) and bars_keep_to_one_lane(row, items, grid.lanes)
-  require every bar in row.segments { bar.ends_on(row.cells) }
-
-  claim ends_are_allowed(row, items, grid, at)
-}
-
 proof fn settled_row_is_finished(row: Row, items: [Item], grid: Grid, at: Int) {
   require row.is_settled(items, grid, at) and not grid.run_over_blanks
 
   claim row.is_finished(items, grid, at)
-
-  settled_ends_are_allowed(row, items, grid, at)
 }
 
 spec fn has_number(cells: [Cell], number: Int) -> Bool {
@@ -150,26 +141,15 @@ proof fn limits_are_right(
 
   claim is_room(left_limit, right_limit, bar, longer, cells)
 
-  prove every j, long in longer {
-    if long.lane == bar.lane and bars[j].last < bar.first { long.last < bar.first }
-  }
-
-  prove every j, long in longer {
-    if long.lane == bar.lane and bar.last < bars[j].first { bar.last < long.first }
-  }
-
-  prove left <= left_limit < bar.first
-  prove bar.last < right_limit <= right
+  // An earlier bar on the left either ran on from the nearest shown cell, or stopped before it.
   prove every j, long in longer {
     if long.lane == bar.lane and bars[j].last < bar.first { long.last <= left_limit }
   }
 
+  // The same goes for one on the right.
   prove every j, long in longer {
     if long.lane == bar.lane and bar.last < bars[j].first { right_limit <= long.first }
   }
-
-  prove every number in left + 1..left_limit + 1 { is_taken(number, bar.lane, longer, longer.size) }
-  prove every number in right_limit..right { is_taken(number, bar.lane, longer, longer.size) }
 }
 
 spec fn fills(long: Segment, item: Item, left: Int, right: Int, placed: [Cell]) -> Bool {
@@ -194,20 +174,6 @@ proof fn one_more_has_run_on(
   require fills(long, items[long.item], left, right, placed)
 
   claim have_run_on(longer + [long], bars, items, cells, placed)
-
-  spec bar = bars[longer.size]
-  spec all = longer + [long]
-  prove every cell in placed {
-    if long.could_reach(cell.number, cells) { bar.could_reach(cell.number, cells) }
-  }
-
-  prove has_run_on(long, bar, longer, longer.size, items, cells, placed)
-  prove every i, each in all { has_run_on(each, bars[i], all, i, items, cells, placed) } by {
-    prove has_run_on(each, bars[i], longer, i, items, cells, placed)
-    prove every cell in placed {
-      if is_taken(cell.number, each.lane, longer, i) { is_taken(cell.number, each.lane, all, i) }
-    }
-  }
 }
 
 // Whether these are all the cells that have a place in that row, in their columns.
@@ -231,44 +197,13 @@ proof fn settled_row_is_ready(row: Row, items: [Item], grid: Grid, at: Int, plac
   claim are_ready(row.segments, items, row.cells)
   claim every cell in row.cells { has_number(placed, cell.number) }
 
-  settled_ends_are_allowed(row, items, grid, at)
   numbers_are_right(row, items, grid, at)
-}
-
-proof fn counts_match(a: [Segment], b: [Segment], cell: Cell, index: Int) {
-  require a.size == b.size
-  require every i in 0..a.size {
-    a[i].item == b[i].item and a[i].is_over(cell) == b[i].is_over(cell)
-  }
-
-  claim a.count(bar => bar.item == index and bar.is_over(cell))
-    == b.count(bar => bar.item == index and bar.is_over(cell))
-
-  if a.size > 0 { counts_match(a[..a.size - 1], b[..b.size - 1], cell, index) }
 }
 
 proof fn items_still_appear_once(row: Row, short: Row, items: [Item]) {
   require row.matches(short) and each_item_appears_once(short, items)
 
   claim each_item_appears_once(row, items)
-
-  prove every cell in row.cells {
-    every index in 0..items.size {
-      row.segments.count(bar => bar.item == index and bar.is_over(cell))
-        == short.segments.count(bar => bar.item == index and bar.is_over(cell))
-    }
-  } by {
-    counts_match(row.segments, short.segments, cell, index)
-  }
-}
-
-proof fn is_still_kept_from(lane: Int, index: Int, row: Row, short: Row, items: [Item]) {
-  require row.matches(short) and 0 <= index < items.size
-
-  claim if is_kept_from(lane, index, short, items) { is_kept_from(lane, index, row, items) }
-  claim if has_a_pin_in_its_way(lane, index, short, items) {
-    has_a_pin_in_its_way(lane, index, row, items)
-  }
 }
 
 proof fn lanes_are_still_fair(row: Row, short: Row, items: [Item], lane_count: Int) {
@@ -279,17 +214,6 @@ proof fn lanes_are_still_fair(row: Row, short: Row, items: [Item], lane_count: I
   claim bars_are_as_high_as_they_can_be(row, items)
   claim hidden_items_had_no_room(row, items, lane_count)
   claim only_pins_hide_pins(row, items, lane_count)
-
-  prove every index in 0..items.size {
-    every lane: Int {
-      (if is_kept_from(lane, index, short, items) { is_kept_from(lane, index, row, items) })
-        and if has_a_pin_in_its_way(lane, index, short, items) {
-          has_a_pin_in_its_way(lane, index, row, items)
-        }
-    }
-  } by {
-    is_still_kept_from(lane, index, row, short, items)
-  }
 }
 
 proof fn lists_are_still_in_order(row: Row, short: Row, items: [Item], lane_count: Int) {
@@ -356,19 +280,6 @@ proof fn longer_ends_are_right(
   claim row.has_right_ends(items, grid, at) and marks_are_right(row, items)
 }
 
-proof fn longer_bars_are_apart(
-  row: Row,
-  short: Row,
-  items: [Item],
-  lane_count: Int,
-  placed: [Cell],
-) {
-  require are_in_order(placed) and is_run_on_from(row, short, items, placed)
-  require bars_are_apart(short, lane_count)
-
-  claim bars_are_apart(row, lane_count)
-}
-
 proof fn longer_row_is_finished(
   row: Row,
   short: Row,
@@ -383,8 +294,6 @@ proof fn longer_row_is_finished(
   claim row.is_finished(items, grid, at)
 
   longer_ends_are_right(row, short, items, grid, at, placed)
-  longer_bars_are_apart(row, short, items, grid.lanes, placed)
-  settled_ends_are_allowed(short, items, grid, at)
   numbers_are_right(short, items, grid, at)
   numbers_are_right(row, items, grid, at)
   prove row.matches(short)

@@ -247,15 +247,8 @@ proof fn bars_line_up(a: [Segment], b: [Segment], row: Row, items: [Item], n: In
   if n == 0 { return }
   bars_line_up(a, b, row, items, n - 1)
   spec next = n - 1
-  prove every k in 0..next { not a[next].matches(b[k], row.cells) } by {
-    prove a[k].leads(a[next], row, items) and a[k].matches(b[k], row.cells)
-  }
 
-  prove next < b.size
-  prove every k in 0..next { not b[next].matches(a[k], row.cells) } by {
-    prove b[k].leads(b[next], row, items) and a[k].matches(b[k], row.cells)
-  }
-
+  // If the next bars each matched a later one, each would be listed before the other.
   prove every k in n..b.size {
     every m in n..a.size {
       not (a[next].matches(b[k], row.cells) and b[next].matches(a[m], row.cells))
@@ -263,8 +256,6 @@ proof fn bars_line_up(a: [Segment], b: [Segment], row: Row, items: [Item], n: In
   } by {
     prove a[next].leads(a[m], row, items) and b[next].leads(b[k], row, items)
   }
-
-  prove a[next].matches(b[next], row.cells)
 }
 
 // Whether the rows differ at most in how far their bars run on over blanks.
@@ -304,6 +295,8 @@ proof fn rows_agree(a: Row, b: Row, items: [Item], lane_count: Int) {
 
   all_upper_lanes_agree(a, b, items, lane_count)
   all_upper_lanes_agree(b, a, items, lane_count)
+
+  // Each row hides what the other does.
   counts_agree(a, b, items, lane_count)
   counts_agree(b, a, items, lane_count)
   hidden_items_agree(a, b, items, lane_count)
@@ -316,10 +309,10 @@ proof fn rows_agree(a: Row, b: Row, items: [Item], lane_count: Int) {
     bars_agree(b, a, items, lane_count, bar)
   }
 
+  // Both lists are in the same order, so bars that match are at the same index.
   bars_are_listed_in_turn(a, items, lane_count)
   bars_are_listed_in_turn(b, items, lane_count)
   bars_line_up(a.segments, b.segments, a, items, a.segments.size)
-  bars_line_up(b.segments, a.segments, a, items, b.segments.size)
 }
 
 // If pins didn't go first in row b, it would be the very row whose hidden pin sent them first in a.
