@@ -62,9 +62,10 @@ with `stet build demo/main.stet -o tmp/demo`.
   that lane, even where a higher one is free, and are listed from left to right. To tell a row's
   segments apart, use `item` and `first` together. A bar in any other lane is whole in its row.
 - **Hidden days.** `hidden_columns: [5, 6]` leaves those places out of every row, and the other
-  columns close up. `hidden_cells` leaves single cells blank, and a segment passes over a blank but
-  never starts or ends on one. Items that meet only on a hidden day don't break each other. An item
-  that covers only hidden days, or is outside the grid, doesn't appear.
+  columns close up. `hidden_cells` leaves single cells blank. A segment passes over a blank, but
+  doesn't start or end on one unless you [ask for that](#ending-on-a-blank). Items that meet only on
+  a hidden day don't break each other. An item that covers only hidden days, or is outside the grid,
+  doesn't appear.
 - **Marks.** `continues_before` and `continues_after` say that the item goes on past that end of
   the segment: in another row, under a count, on a hidden day or outside the grid.
 - **Refusals.** `lay_out` fails with a `Problem` for an item that ends before it starts, a negative
@@ -88,6 +89,23 @@ items, of any length.
 - **Flagging a count.** A cell's `hidden_pins` says how many of its `hidden` items are pinned.
   They're still in that list, and part of its count.
 
+## Ending on a blank
+With Friday left blank as a holiday, a trip from Tuesday to Friday stops on Thursday, and is marked
+as continuing. To draw it through Friday, with no mark, ask for bars to run on:
+`Grid { cell_count: 7, lanes: 3, hidden_cells: [4], run_over_blanks: true }`.
+- **Each end of a segment runs on,** in its own lane and row, over the neighboring blanks that its
+  item covers. That goes for the last lane too, with pins or without. Its `first`, `last`, `column`,
+  `width` and marks are those of the longer bar, so `first` and `last` may not be in the row's
+  `cells`. Draw it by `column` and `width`.
+- **Segments only get longer.** None is added or removed, and the lanes, the counts, the order of
+  each list and `pins_first` stay as they were. A blank still isn't in `cells`, and has no count. An
+  item that's only on hidden days in a row still doesn't appear there.
+- **A day in a hidden column isn't a blank,** since it has no place. A bar may pass it to reach a
+  blank, but never ends on it. Nor does a bar run past the grid's last cell.
+- **Bars still never overlap.** Two items that only meet on hidden days can share a lane, and so may
+  both reach the same blank. The one that's listed first in `segments` gets it, and the other stops
+  short, marked as continuing. With cell 3 blank, items over 0–3 and 3–5 are drawn over 0–3 and 4–5.
+
 ## Speed
 A month with 200 items takes about 0.2 ms, and one with a million items takes about a second, with
 or without a limit on lanes. Time grows with the grid and with the cells that the items cover. It
@@ -99,13 +117,24 @@ as long when some or all of them are pinned, and that very wide row takes about 
 tenth of its bars pinned and `lanes: 17_000`, which hides a few. With no limit on lanes nothing is
 hidden, so it still takes about 4.
 
+Running bars on is one more pass over the grid and the segments, which is only made if you ask. It
+adds about a quarter for a million items with no limit on lanes, and next to nothing with four.
+
 ## What's proved
-These hold for every input. They're the claims on `lay_out`, in the terms of [rules.stet](rules.stet).
+These hold for every input, whether or not bars run on. They're the claims on `lay_out`, in the
+terms of [rules.stet](rules.stet).
 - All of an item's segments in a row are in one lane. Above the last lane it has just one, over
   exactly the row's shown cells that the item covers.
-- A segment starts and ends on shown cells, is only over those that its item covers, and its marks
-  are right. It's as long as it can be: it only stops short of its item's next shown cell in the
-  row, on either side, if that cell lists the item as hidden.
+- A segment is over at least one shown cell, and only over cells that its item covers. It's as long
+  as it can be: it only stops short of its item's next shown cell in the row, on either side, if
+  that cell lists the item as hidden.
+- A segment starts and ends on shown cells of its row, or on its blanks if the grid asks, and its
+  column and width are those of its ends. It's marked as continuing exactly where its item goes on
+  beyond it.
+- If the grid asks, a segment is over each of its item's blanks that it can reach without taking in
+  another shown cell, unless a segment that's listed before it has that blank in the same lane.
+- Asking only lengthens segments. The row has the same cells, counts and `pins_first` as it would
+  otherwise, and the same segments in the same order and lanes, none of them shorter at either end.
 - No bar overlaps another bar or a count, and every bar is in one of the lanes that fit.
 - In every shown cell, each item that covers it is either visible or listed as hidden, exactly
   once. The visible items plus the hidden count equal the items that cover the cell.
@@ -140,7 +169,7 @@ sort being stable. None of these rules is left to a check at run time.
   demo.
 
 The tests also compare whole layouts with a slow model: on random calendars, with extreme cells and
-priorities, with pins, with no limit on lanes, and on every three items over a small grid.
-[test/large.stet](test/large.stet) checks the totals and the order for a million items, with pins
-and without, and for the very wide row with pins. It prints how long they take, but no test holds
-the package to the times given above.
+priorities, with pins, with no limit on lanes, with bars that run on, and on every three items over
+a small grid. [test/large.stet](test/large.stet) checks the totals, the order and that no bars
+overlap, for a million items and for the very wide row, also with pins and with bars that run on. It
+prints how long they take, but no test holds the package to the times given above.
