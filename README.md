@@ -121,31 +121,33 @@ Running bars on is one more pass over the grid and the segments, which is only m
 adds about a quarter for a million items with no limit on lanes, and next to nothing with four.
 
 ## What's proved
-These hold for every input, whether or not bars run on. They're the claims on `lay_out`, in the
-terms of [rules.stet](rules.stet).
+These hold for every input, whether or not bars run on. They're the claims on `lay_out`, and
+the laws that follow from them in [rules.stet](rules.stet). A *shown* cell is one that isn't a
+hidden day, and *hidden* items are those behind a count. An item that's only on hidden days is
+neither drawn nor counted, even if it's pinned.
 - All of an item's segments in a row are in one lane. Above the last lane it has just one, over
   exactly the row's shown cells that the item covers.
-- A segment is over at least one shown cell, and only over cells that its item covers. It's as long
-  as it can be: it only stops short of its item's next shown cell in the row, on either side, if
-  that cell lists the item as hidden.
-- A segment starts and ends on shown cells of its row, or on its blanks if the grid asks, and its
+- A segment is over at least one shown cell, and only over cells that its item covers. Within a row,
+  a bar is only kept off one of its item's shown cells by a count that lists the item.
+- A segment is as long as it can be, so a bar is never split between neighboring shown cells.
+- A segment starts and ends on shown cells of its row, or may end on blanks if bars run on. Its
   column and width are those of its ends. It's marked as continuing exactly where its item goes on
   beyond it.
-- If the grid asks, a segment is over each of its item's blanks that it can reach without taking in
-  another shown cell, unless a segment that's listed before it has that blank in the same lane.
-- Asking only lengthens segments. The row has the same cells, counts and `pins_first` as it would
-  otherwise, and the same segments in the same order and lanes, none of them shorter at either end.
+- If bars run on, each end of a segment takes all the neighboring blanks in its row that its item
+  covers, except those that a segment listed before it has in the same lane.
+- Running on only lengthens segments. The row has the same cells, counts and `pins_first` as it
+  would otherwise, and the same segments in the same order and lanes, none shorter at either end.
 - No bar overlaps another bar or a count, and every bar is in one of the lanes that fit.
 - In every shown cell, each item that covers it is either visible or listed as hidden, exactly
   once. The visible items plus the hidden count equal the items that cover the cell.
   `hidden_pins` is exactly the number of its hidden items that are pinned.
 - A count stands for at least two items. Each covers that cell, and has no higher lane in that row.
-- A bar only passes over a lane where it meets the bar of an item that goes before it, by the whole
-  rule under Order, with all its tie-breaks, and with the pinned first if the row's `pins_first` is
-  true. An item is only hidden if that keeps it from every lane but the last.
+- Items choose lanes as Order says, with all its tie-breaks, and with the pinned first if the row's
+  `pins_first` is true. An item is only kept from a higher lane by one that chose before it, and is
+  in its way there. It's only hidden if it was kept from every lane above the last.
 - `segments` and `hidden` are listed in that same order, and one item's segments from left to right.
-- A row's `pins_first` is true exactly if, with all the pins taken out, it would hide an item that
-  you pinned. Otherwise the row is just as it would be with no pins, down to the order of its lists.
+- A row's `pins_first` is true exactly if laying it out with no pins would hide an item that you
+  pinned. Otherwise the row is just as it would be with no pins, down to the order of its lists.
 - A pinned item is only hidden if each lane above the last has another pinned item over one of its
   cells in that row.
 - The rows hold each cell that isn't a hidden day, once, in order and in the right column.
