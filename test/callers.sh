@@ -63,4 +63,42 @@ fn main() {
 END
 releases "a function that never panics passes on any items and grid" 1
 
+# Writes a program with the first line at its top, and the second in a function that passes on any
+# items and grid. That reaches all of the package, and trusts the indexes that come back, as a view
+# does. If the package gets another pub function, call it here.
+any_input() {
+  cat > src/main.stet <<END
+$1
+
+import local/weekbars { Grid, Item }
+
+fn describe(items: [Item], grid: Grid) -> Text {
+  $2
+
+  layout = weekbars.lay_out(items, grid) catch problem { return "{problem}" }
+  var words = List<Text>()
+  for row in layout.rows {
+    for bar in row.segments { words.push("drawn:{items[bar.item].last}") }
+    for cell in row.cells {
+      for index in cell.hidden { words.push("hidden:{items[index].last}") }
+    }
+  }
+
+  words.join(" ")
+}
+
+fn main() {
+  items = [Item { first: 0, last: 2 }, Item { first: 0, last: 0, pinned: true }]
+  Console.print(describe(items, Grid { cell_count: 7, lanes: 1 }))
+}
+END
+}
+
+# Stet checks each promise in its own way, so each is tried without the other.
+any_input "must not panic" ""
+releases "a program that must not panic reads any layout" "drawn:2 hidden:0 hidden:2"
+
+any_input "" "claim never panics"
+releases "a function that never panics reads any layout" "drawn:2 hidden:0 hidden:2"
+
 exit $status
