@@ -45,7 +45,7 @@ fn queues_by_row(items: [Item], grid: Grid) -> List<List<Int>> {
   }
 
   order = ranked(items)
-  var queues = List.filled(row_count(grid), List<Int>())
+  var queues = List.filled(grid.cell_count.ceil_div(grid.cells_per_row), List<Int>())
   for at, index in order {
     invariant every row, queue in queues {
       queue == order[..at].filter(each => reaches(items[each], grid, row))

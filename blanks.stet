@@ -64,12 +64,12 @@ fn shown_before(number: Int, cells: [Cell]) -> Int {
 
 // The nearest shown cell after this one, or a number that's after any grid.
 fn shown_after(number: Int, cells: [Cell]) -> Int {
-  proved require are_in_order(cells) and number < Int.max_value()
+  proved require are_in_order(cells) and number < after_any_grid
 
   claim is_shown_after(result, number, cells)
 
   at = cells.partition_point(cell => cell.number <= number)
-  if at < cells.size { cells[at].number } else { Int.max_value() }
+  if at < cells.size { cells[at].number } else { after_any_grid }
 }
 
 // Draws the bar over all its item's cells that are between the limits, which aren't included.

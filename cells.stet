@@ -2,6 +2,9 @@
 
 part of weekbars
 
+// No cell has this number, since cell_count is an Int.
+const after_any_grid = Int.max_value()
+
 // A Grid's lists of hidden days, in a form that's quick to search.
 data HiddenDays { columns: Set<Int>, cells: Set<Int> }
 
@@ -10,11 +13,7 @@ spec fn HiddenDays.are_those_of(self, grid: Grid) -> Bool {
     and every number: Int { @cells.has(number) == grid.hidden_cells.has(number) }
 }
 
-fn row_count(grid: Grid) -> Int {
-  proved require grid.is_valid()
-
-  grid.cell_count.ceil_div(grid.cells_per_row)
-}
+spec fn row_count(grid: Grid) -> Int { grid.cell_count.ceil_div(grid.cells_per_row) }
 
 fn column_count(grid: Grid, hidden: HiddenDays) -> Int {
   proved require grid.is_valid()

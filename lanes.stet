@@ -63,7 +63,7 @@ fn find_twins(spans: [Span]) -> Twins {
 fn next_contenders(contenders: [Int], twins: Twins, lanes: [Int?]) -> List<Int> {
   proved require twins.next.size == lanes.size, every i in contenders { 0 <= i < lanes.size }
 
-  claim result.is_sorted() and take_over_from(result, contenders, twins, lanes)
+  claim are_ascending(result) and take_over_from(result, contenders, twins, lanes)
 
   contenders
     .filter_map(index => if lanes[index] is none { index } else { twins.next[index] })
@@ -122,7 +122,7 @@ fn fill_lane(
 
     invariant every at in starts { 0 <= at < latest_lane.size and latest_lane[at] == lane }
     invariant if are_sorted {
-      starts.is_sorted() and turn > 0 and contenders[turn - 1] >= leaders
+      are_ascending(starts) and turn > 0 and contenders[turn - 1] >= leaders
     }
 
     // Each contender that was passed over meets an earlier span in this lane.
@@ -162,7 +162,7 @@ fn fill_lane(
 
 // It searches the positions, since walking a long span for each lane would be far slower.
 fn Span.holds_any(self, positions: [Int]) -> Bool {
-  proved require positions.is_sorted()
+  proved require are_ascending(positions)
 
   claim result == any at in positions { @holds(at) }
 
@@ -225,6 +225,9 @@ fn demand_of(spans: [Span], width: Size, lanes: [Int?]) -> List<Int> {
 pub spec fn Span.holds(self, at: Int) -> Bool { @start <= at < @end }
 
 pub spec fn Span.meets(self, other: Span) -> Bool { @start < other.end and other.start < @end }
+
+// This says what is_sorted does, but a `proved require` can't call that (see weekbars.stet).
+spec fn are_ascending(numbers: [Int]) -> Bool { numbers.sorted((a, b) => a < b) }
 
 pub spec fn are_fair(spans: [Span], lanes: [Int?], lane_count: Int) -> Bool {
   never_collide(spans, lanes)

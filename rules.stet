@@ -45,7 +45,7 @@ pub spec fn Grid.column_of(self, place: Int) -> Int {
 // could be in a grid.
 pub spec fn are_in_order(cells: [Cell]) -> Bool {
   every i, cell in cells {
-    0 <= cell.column <= cell.number < Int.max_value() and every j in 0..i {
+    0 <= cell.column <= cell.number < after_any_grid and every j in 0..i {
       cells[j].number < cell.number and cells[j].column < cell.column
     }
   }

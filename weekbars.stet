@@ -2,6 +2,9 @@
 
 pub module
 
+// A caller can only rely on this line if Stet can see that every `proved require` returns. It can't
+// for one that calls compiled code of ours, is_sorted or Int.max_value, so use spec functions and
+// constants there. The package's own proofs pass either way, and only test/callers.sh notices.
 must not panic
 
 import ./lanes { Span }

@@ -99,7 +99,7 @@ spec fn is_room(left: Int, right: Int, bar: Segment, longer: [Segment], cells: [
     and (every long in longer {
       if long.lane == bar.lane { long.last <= left or right <= long.first }
     })
-    and every number in 0..Int.max_value() {
+    and every number in 0..after_any_grid {
       if bar.could_reach(number, cells) {
         left < number < right or is_taken(number, bar.lane, longer, longer.size)
       }
@@ -114,7 +114,7 @@ spec fn is_shown_before(left: Int, number: Int, cells: [Cell]) -> Bool {
 
 spec fn is_shown_after(right: Int, number: Int, cells: [Cell]) -> Bool {
   number < right
-    and (right == Int.max_value() or has_number(cells, right))
+    and (right == after_any_grid or has_number(cells, right))
     and every cell in cells { not (number < cell.number < right) }
 }
 

@@ -5,7 +5,7 @@ part of lanes
 // Whether these are, in order, the waiting spans that have no twin waiting before them.
 spec fn are_contenders(contenders: [Int], spans: [Span], lanes: [Int?]) -> Bool {
   lanes.size == spans.size
-    and contenders.is_sorted()
+    and are_ascending(contenders)
     and (every first in contenders {
       0 <= first < spans.size and every i in 0..spans.size {
         if spans[i] == spans[first] { (lanes[i] is none) == (i >= first) }
@@ -57,7 +57,7 @@ proof fn heirs_are_contenders(
 ) {
   require are_linked(twins, spans) and are_contenders(contenders, spans, before)
   require only_adds(before, after, lane, contenders)
-  require heirs.is_sorted() and take_over_from(heirs, contenders, twins, after)
+  require are_ascending(heirs) and take_over_from(heirs, contenders, twins, after)
 
   claim are_contenders(heirs, spans, after)
 
