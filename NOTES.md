@@ -38,6 +38,8 @@
     cells, column, width and marks are those of the bar as it's drawn.
 11. Asking for bars to run on only lengthens segments. It adds none and removes none, and changes no
     lane, no count, no list's order, and not whether pins go first.
+12. A program that says `must not panic`, or `claim never panics` of a function, can call `lay_out`
+    with any items and grid and be released, with nothing more asked of its author.
 
 ## Other rules
 - Length decides first, and priority only breaks its ties. So an urgent appointment can be hidden

@@ -214,10 +214,17 @@ fn list_hidden(pieces: Pieces, plan: Plan, edit cells: [Cell]) {
   }
 
   for at, span in pieces.spans {
+    // Each piece adds at most one pin to a cell, so the sum can't overflow. The claims above imply
+    // that, but a caller's `claim never panics` is only proved if it's stated.
+    invariant every cell in cells { cell.hidden_pins <= at }
+
     if plan.assigned[at] is not none { continue }
     owner = pieces.owners[at]
     pinned = pieces.pinned[at]
     for place in span.start..span.end {
+      // Only the cells before this place can have counted this piece.
+      invariant every i, cell in cells { cell.hidden_pins <= at + Int(i < place) }
+
       if not plan.crowded[place] { continue }
       cells[place].hidden.push(owner)
       if pinned { cells[place].hidden_pins += 1 }
