@@ -72,6 +72,11 @@ test "of two bars in a lane that reach the same blank, the one that's listed fir
   expect rows_of([item(0, 3), item(3, 6, priority: 1)], grid) == ["B 3-6 in 0, A 0-2> in 0"]
 }
 
+test "the later bar stops short of that blank, even with empty lanes below it" {
+  expect rows_of([item(1, 4), item(4, 9)], asking([4], lanes: 3, cell_count: 14))
+    == ["B 4-6> in 0, A 1-3> in 0", "<B 7-9 in 0"]
+}
+
 test "the later bar still gets the blanks that the earlier one leaves" {
   grid = asking([2, 3, 4], lanes: 2)
   expect rows_of([item(-1, 3), item(2, 5)], grid) == ["<A 0-3 in 0, <B 4-5 in 0"]

@@ -44,3 +44,12 @@ test "a broken bar stays in the last lane, even where a higher one is free" {
   expect rows_of(items, Grid { cell_count: 7, lanes: 2 })
     == ["A 0-2 in 0, B 4-6 in 0, C 2-2> in 1, <D 4-4 in 1, 3 hides CD"]
 }
+
+test "a count can stand under lanes that are only taken on another day" {
+  items = [item(0, 7), item(0, 7), item(7, 13), item(7, 13)]
+  expect rows_of(items, Grid { cell_count: 14, lanes: 3 }) == [
+    "A 0-6> in 0, B 0-6> in 1",
+    "<A 7-7 in 0, <B 7-7 in 1, 7 hides CD, 8 hides CD, 9 hides CD, 10 hides CD, 11 hides CD, "
+      + "12 hides CD, 13 hides CD",
+  ]
+}

@@ -80,3 +80,21 @@ test "pinning one item can hide another pin that was in view" {
       + "1 hides AD, 4 hides CF with 1 pinned",
   ]
 }
+
+test "a one-day pin can leave counts under an empty lane for the rest of the row" {
+  expect rows_of([item(0, 6), item(0, 6), pin(0, 0)], Grid { cell_count: 7, lanes: 2 }) == [
+    "pins first: C 0-0 in 0, 0 hides AB, 1 hides AB, 2 hides AB, 3 hides AB, 4 hides AB, "
+      + "5 hides AB, 6 hides AB",
+  ]
+}
+
+test "in a row with a pin, one more lane can hide part of a bar that was whole" {
+  items = [item(1, 3), item(2, 3), item(3, 6), item(1, 5), pin(4, 6)]
+  expect rows_of(items, Grid { cell_count: 7, lanes: 2 }) == [
+    "pins first: E 4-6 in 0, D 1-1> in 1, <C 6-6 in 1, A 1-3 in 0, "
+      + "2 hides DB, 3 hides DCB, 4 hides DC, 5 hides DC",
+  ]
+
+  expect rows_of(items, Grid { cell_count: 7, lanes: 3 })
+    == ["D 1-5 in 0, C 3-6 in 1, A 1-1> in 2, E 4-6 in 2, 2 hides AB, 3 hides AB"]
+}
