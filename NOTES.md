@@ -1,11 +1,5 @@
 # Notes
 
-## Open questions
-- When bars run on, which gets a blank cell that two in one lane both reach? With cell 3 blank, A 0–3
-  and B 3–5 share a lane, since they only meet on a hidden day. The ticket would run both on to
-  cell 3, but bars never overlap, and no lane may change. For now, the one that's listed first in
-  the row gets it, and the other stops short with its mark: A 0–3 and `<` B 4–5.
-
 ## Rules that must always hold
 1. All of an item's segments in a row are in one lane. Above the last lane it has just one, over
    exactly its shown cells in that row. In the last lane, each segment is as long as it can be: it
