@@ -43,8 +43,7 @@
 - Long bars go first, even where another order would hide less.
 - Hidden days are both columns and single cells, and an item that's only on hidden days appears
   nowhere, not even in a count.
-- Very wide rows are fast enough at the speed that README.md gives, and a grid that's too large for
-  memory isn't refused.
+- Very wide rows are fast enough at the speed that README.md gives.
 - Each row gives out its lanes afresh, so an item may change lanes, or be hidden, in its next row.
 - A row whose days are all hidden is still returned, with no cells, so rows keep their numbers.
 - A hidden cell that's outside the grid is ignored, and so is a hidden day that's listed twice.

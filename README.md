@@ -57,6 +57,12 @@ with `stet build demo/main.stet -o tmp/demo`.
   "+1". `lanes` includes that lane, so a cell's three appointments fit in three lanes, and four show
   as two bars and "+2". Draw a count in the last lane of each cell whose `hidden` isn't empty. If
   there's no limit on lanes, pass `Int.max_value()`.
+- **A count can stand under empty lanes,** even in a cell with no more items than lanes. A bar keeps
+  to one lane in its row, and is whole in any lane above the last, so it can't use one that's taken
+  on even one of its days there. With 14 cells and three lanes, say two items cover 0–7 and two
+  cover 7–13. In the second week, the first two take lanes 0 and 1 for cell 7 alone, which leaves
+  the others to share the last. So cells 8 to 13 each have two items and three lanes, and show no
+  bar, just "+2". That isn't rare in a month of many long bars, and one [pin](#pins) can do it too.
 - **Broken bars.** A bar in the last lane is broken around each count, so **an item can have several
   segments in a row**, and can be drawn in some cells and hidden in others. Its segments are all in
   that lane, even where a higher one is free, and are listed from left to right. To tell a row's
@@ -82,6 +88,13 @@ items, of any length.
   before the others, and its `pins_first` is true. Each group keeps the order above, and `segments`
   and `hidden` list the pinned first. A one-day pin then keeps a long bar out of its lane for the
   whole row, and other items may fill the lane on either side of it.
+- **One pin can leave a lane nearly empty.** With two lanes, two items over 0–6 and a pin on cell 0,
+  the pin takes lane 0 and the others share the last. All seven cells show "+2", and six of those
+  counts stand under an empty lane.
+- **One more lane can hide part of a bar that was whole,** in a row with a pin, because pins may no
+  longer need to go first. Take items over 1–3, 2–3, 3–6 and 1–5, and a pin over 4–6. With two
+  lanes, pins go first, and the item over 1–3 is whole. With three they don't, and it's only drawn
+  in cell 1, and hidden in 2 and 3.
 - **A pinned item can still be hidden,** if each lane above the last has another pinned item in its
   way, somewhere in that row. It then shares the last lane like any other item, and never pushes a
   count out. So with one lane, it's hidden wherever it meets another item. Pinning one item can also
@@ -119,6 +132,15 @@ hidden, so it still takes about 4.
 
 Running bars on is one more pass over the grid and the segments, which is only made if you ask. It
 adds about a quarter for a million items with no limit on lanes, and next to nothing with four.
+
+## Size limits
+**Nothing is refused for its size, so a program that lays out what others send it has to set its own
+limits,** on cells, items and lanes.
+- `Int.max_value()` means "no limit" for `lanes`, but not for `cell_count`. Every row is built, so a
+  grid that's too large stops the program for lack of memory, with no `Problem` to catch. That holds
+  even for a program that says `must not panic`.
+- With no limit on lanes, 100,000 long bars in one row of 1,440 cells take 6 to 8 seconds, and twice
+  as many take about four times as long.
 
 ## What's proved
 These hold for every input, whether or not bars run on. They're the claims on `lay_out`, and
