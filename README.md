@@ -46,6 +46,9 @@ week 1, last lane, column 1: +2 (Lunch, Dentist)
 into cells, prints a whole month, and then pins a hidden appointment to bring it into view. Build it
 with `stet build demo/main.stet -o tmp/demo`.
 
+Your program can say `must not panic`, or `claim never panics` of a function that calls `lay_out`,
+and be released with nothing more to write. Neither rules out [running out of memory](#size-limits).
+
 ## How it lays things out
 - **Order.** Longer items choose first, and each takes the highest lane above the last that's free
   all along its part of the row. Length is the whole item's, even where little of it shows. Ties go
@@ -191,6 +194,8 @@ sort being stable. None of these rules is left to a check at run time.
 - How the work grows, which [tests/work.tests](tests/work.tests) counts in steps.
 - The example above, which [test/readme.sh](test/readme.sh) runs in a project of its own, and the
   demo.
+- That a program which promises not to panic can be released. [test/callers.sh](test/callers.sh)
+  releases some in a project of their own, with each promise, and for any items and grid.
 
 The tests also compare whole layouts with a slow model: on random calendars, with extreme cells and
 priorities, with pins, with no limit on lanes, with bars that run on, and on every three items over
