@@ -14,6 +14,8 @@ fn run_on(edit rows: [Row], items: [Item], grid: Grid) {
   for at, edit row in rows {
     placed = shown_cells(filled, hidden, at)
     spec short = row
+
+    // The filled grid shows just the cells that have a place in this one.
     proof filled_cells_are_places(placed, grid, at)
     proof settled_row_is_ready(short, items, grid, at, placed)
     row.segments = lengthened(row.segments, items, row.cells, placed)

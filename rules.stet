@@ -425,6 +425,7 @@ pub proof fn pins_only_change_rows_that_need_them(
   claim row.pins_first == plain.hides_a_pin(items)
   claim if not plain.hides_a_pin(items) { row == plain }
 
+  // Where a bar may end doesn't depend on pins.
   pins_move_no_ends(plain, unpinned, items, grid, at)
 
   // A row that hides no pin keeps the rules for both lists of items, so it's the other row.

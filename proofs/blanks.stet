@@ -296,6 +296,5 @@ proof fn longer_row_is_finished(
   longer_ends_are_right(row, short, items, grid, at, placed)
   numbers_are_right(short, items, grid, at)
   numbers_are_right(row, items, grid, at)
-  prove row.matches(short)
   matching_row_keeps_the_rules(row, short, items, grid.lanes)
 }

@@ -306,6 +306,7 @@ proof fn rows_agree(a: Row, b: Row, items: [Item], lane_count: Int) {
 
   // The same goes the other way round.
   prove every bar in b.segments { has_match(a.segments, bar, b.cells) } by {
+    // The lemma holds with the rows swapped.
     bars_agree(b, a, items, lane_count, bar)
   }
 
