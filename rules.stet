@@ -263,7 +263,7 @@ pub spec fn Segment.precedes(self, other: Segment, items: [Item], pins_first: Bo
   @is_listed_before(other, items)
 }
 
-// Rule 7.
+// Rule 5, for the lists.
 pub spec fn lists_are_in_order(row: Row, items: [Item]) -> Bool {
   (every i, bar in row.segments {
     every j in 0..i { row.segments[j].precedes(bar, items, row.pins_first) }
@@ -275,7 +275,7 @@ pub spec fn lists_are_in_order(row: Row, items: [Item]) -> Bool {
     }
 }
 
-// Rules 1 to 7, for the order that the row says it used.
+// Rules 1 to 6, for the order that the row says it used.
 pub spec fn Row.follows_its_order(self, items: [Item], lane_count: Int) -> Bool {
   bars_keep_to_one_lane(self, items, lane_count)
     and upper_bars_are_whole(self, items, lane_count)
@@ -332,7 +332,7 @@ pub spec fn only_pins_hide_pins(row: Row, items: [Item], lane_count: Int) -> Boo
   }
 }
 
-// Rules 1 to 9, which are the same whether or not bars run on.
+// Rules 1 to 6, 8 and 9, which are the same whether or not bars run on.
 pub spec fn Row.keeps_the_rules(self, items: [Item], lane_count: Int) -> Bool {
   @follows_its_order(items, lane_count)
     and pins_go_first_where_needed(self, items, lane_count)
@@ -345,7 +345,7 @@ pub spec fn Grid.allows_end(self, row: Int, number: Int, column: Int) -> Bool {
     and column == @column_of(number - row * @cells_per_row)
 }
 
-// Rule 10, for where a bar may end.
+// Rule 7, for where a bar may end.
 pub spec fn ends_are_allowed(row: Row, items: [Item], grid: Grid, at: Int) -> Bool {
   every bar in row.segments {
     0 <= bar.item < items.size
@@ -369,7 +369,7 @@ pub spec fn is_taken(number: Int, lane: Int, bars: [Segment], n: Int) -> Bool {
   n <= bars.size and any j in 0..n { bars[j].lane == lane and bars[j].includes(number) }
 }
 
-// Rule 10, for how far a bar runs on. It has each blank of its item that it could reach, unless an
+// Rule 7, for how far a bar runs on. It has each blank of its item that it could reach, unless an
 // earlier bar in its lane does.
 pub spec fn bars_run_on(row: Row, items: [Item], grid: Grid, at: Int) -> Bool {
   every i, bar in row.segments {
@@ -383,7 +383,7 @@ pub spec fn bars_run_on(row: Row, items: [Item], grid: Grid, at: Int) -> Bool {
   }
 }
 
-// Rule 10, for the grid's row number `at`.
+// Rule 7, for the grid's row number `at`.
 pub spec fn Row.has_right_ends(self, items: [Item], grid: Grid, at: Int) -> Bool {
   ends_are_allowed(self, items, grid, at)
     and if grid.run_over_blanks { bars_run_on(self, items, grid, at) }
@@ -449,7 +449,7 @@ pub spec fn Segment.lengthens(self, short: Segment) -> Bool {
     and short.column + short.width <= @column + @width
 }
 
-// Rule 11, as a caller would check it: by laying the row out again, for a grid that doesn't ask.
+// Rule 7, as a caller would check it: by laying the row out again, for a grid that doesn't ask.
 pub proof fn running_on_only_lengthens(row: Row, plain: Row, items: [Item], grid: Grid, at: Int) {
   spec usual = Grid { ..grid, run_over_blanks: false }
 

@@ -1,4 +1,4 @@
-// Shows that rule 10 leaves no choice of ends, for bars that are over the same shown cells.
+// Shows that rule 7 leaves no choice of ends, for bars that are over the same shown cells.
 
 part of weekbars
 
