@@ -95,3 +95,23 @@ test "a pin only gets a blank ahead of a longer bar where pins go first" {
   expect rows_of([item(0, 3), pin(3, 5), item(5, 5)], grid)
     == ["pins first: B 3-4> in 0, A 0-2> in 0, 5 hides BC with 1 pinned"]
 }
+
+test "a pin that's only on a blank leaves no trace" {
+  expect rows_of([pin(4, 4), item(1, 4)], asking([4], lanes: 3)) == ["B 1-4 in 0"]
+}
+
+test "no bar runs on into a row that's all blank" {
+  items = [item(5, 15)]
+  grid = asking([6, 7, 8, 9, 10, 11, 12, 13, 14], lanes: 2, cell_count: 21)
+  expect rows_of(items, grid) == ["A 5-6> in 0", "", "<A 14-15 in 0"]
+  expect lay_out(items, grid).rows[1].cells.is_empty()
+  expect columns_of(items, grid) == [(5, 2)]
+  expect columns_of(items, grid, row: 2) == [(0, 2)]
+}
+
+test "one bar gets the blanks on both sides of a hidden column" {
+  items = [item(0, 4), item(2, 6)]
+  grid = Grid { ..asking([2, 4], lanes: 1), hidden_columns: [3] }
+  expect rows_of(items, grid) == ["A 0-4 in 0, <B 5-6 in 0"]
+  expect columns_of(items, grid) == [(0, 4), (4, 2)]
+}

@@ -53,3 +53,8 @@ test "a count can stand under lanes that are only taken on another day" {
       + "12 hides CD, 13 hides CD",
   ]
 }
+
+test "an item moves up in its next row" {
+  expect rows_of([item(-5, 6), item(5, 9), item(9, 9)], Grid { cell_count: 14, lanes: 3 })
+    == ["<A 0-6 in 0, B 5-6> in 1", "<B 7-9 in 0, C 9-9 in 1"]
+}

@@ -98,3 +98,35 @@ test "in a row with a pin, one more lane can hide part of a bar that was whole" 
   expect rows_of(items, Grid { cell_count: 7, lanes: 3 })
     == ["D 1-5 in 0, C 3-6 in 1, A 1-1> in 2, E 4-6 in 2, 2 hides AB, 3 hides AB"]
 }
+
+test "sending pins first can leave one with no bar" {
+  expect rows_of([item(2, 5), pin(2, 4), pin(0, 2)], Grid { cell_count: 7, lanes: 2 }) == [
+    "pins first: C 0-2 in 0, <A 5-5 in 1, "
+      + "2 hides BA with 1 pinned, 3 hides BA with 1 pinned, 4 hides BA with 1 pinned",
+  ]
+}
+
+test "items fit between pins that chose from right to left" {
+  items = [item(0, 6), pin(5, 5, priority: 1), pin(1, 1), item(2, 4), item(0, 2), item(6, 6)]
+  expect rows_of(items, Grid { cell_count: 7, lanes: 2 }) == [
+    "pins first: B 5-5 in 0, C 1-1 in 0, <A 3-6 in 1, D 2-4 in 0, F 6-6 in 0, "
+      + "0 hides AE, 1 hides AE, 2 hides AE",
+  ]
+}
+
+test "with no limit on lanes, a pin changes nothing" {
+  expect rows_of([item(0, 6), item(0, 6), pin(3, 3)], Grid {
+    cell_count: 7,
+    lanes: Int.max_value(),
+  }) == ["A 0-6 in 0, B 0-6 in 1, C 3-3 in 2"]
+}
+
+test "pins go first in a short last row" {
+  items = [item(0, 9), pin(9, 12), item(7, 9), item(8, 8)]
+  grid = Grid { cell_count: 10, cells_per_row: 4, lanes: 2, hidden_columns: [0] }
+  expect rows_of(items, grid)
+    == ["<A 1-3> in 0", "<A 5-7> in 0, C 7-7> in 1", "pins first: B 9-9> in 0, 9 hides AC"]
+  expect lay_out(items, grid).column_count == 3
+  expect columns_of(items, grid, row: 1) == [(0, 3), (2, 1)]
+  expect columns_of(items, grid, row: 2) == [(0, 1)]
+}
