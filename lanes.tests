@@ -20,7 +20,7 @@ test "a position that's exactly full hides nothing" {
   expect crowded_of([(0, 1), (0, 1), (0, 1)], 2).is_empty()
 }
 
-test "one span too many also costs the span in the last lane" {
+test "spans wait when the lanes run out, and two that wait for a position crowd it" {
   expect lanes_of([(0, 1), (0, 1), (0, 1), (0, 1)], 2) == [0, 1, none, none]
   expect crowded_of([(0, 1), (0, 1), (0, 1), (0, 1)], 2) == [0]
   expect crowded_of([(0, 1), (0, 1), (1, 2)], 0) == [0]

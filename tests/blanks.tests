@@ -1,4 +1,4 @@
-// The cases that the owner gave for bars that run on over blank cells, and some odd ones.
+// How far bars run on over blank cells, when the grid asks for that.
 import weekbars { Grid, lay_out }
 import ./notation { columns_of, item, pin, rows_of }
 

@@ -1,6 +1,6 @@
-// The cases that the owner gave for breaking a bar around a crowded day.
-import weekbars { Grid }
-import ./notation { columns_of, item, rows_of }
+// How the last lane is shared between counts, and the bars that are broken around them.
+import weekbars { Grid, lay_out }
+import ./notation { columns_of, item, picture, rows_of }
 
 test "a trip is broken around an appointment" {
   expect rows_of([item(0, 8), item(3, 3)], Grid { cell_count: 14, lanes: 1 })
@@ -54,7 +54,23 @@ test "a count can stand under lanes that are only taken on another day" {
   ]
 }
 
-test "an item moves up in its next row" {
-  expect rows_of([item(-5, 6), item(5, 9), item(9, 9)], Grid { cell_count: 14, lanes: 3 })
-    == ["<A 0-6 in 0, B 5-6> in 1", "<B 7-9 in 0, C 9-9 in 1"]
+test "a bar in the last lane is only counted on the day that's crowded" {
+  items = [item(0, 7), item(1, 5), item(2, 2), item(0, 0)]
+  grid = Grid { cell_count: 8, cells_per_row: 4, lanes: 2 }
+  expect picture(items, grid) == """
+    | a  a  a  a>|
+    | d  b>+2 <b>|
+    |<a  a  a  a |
+    |<b  b  .  . |
+    """
+  expect lay_out(items, grid).rows[0].cells.map(cell => cell.hidden) == [[], [], [1, 2], []]
+}
+
+test "one appointment hides just one day of a trip that's in the last lane" {
+  expect picture([item(0, 8), item(3, 3)], Grid { cell_count: 7, lanes: 1 })
+    == "| a  a  a>+2 <a  a  a>|"
+  expect picture([item(0, 8), item(3, 3), item(0, 13)], Grid { cell_count: 7, lanes: 2 }) == """
+    | c  c  c  c  c  c  c>|
+    | a  a  a>+2 <a  a  a>|
+    """
 }

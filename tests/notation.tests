@@ -1,4 +1,4 @@
-// Writes items and rows much as the owner's cases do.
+// Short ways to write items, and to read a layout as text.
 import weekbars { Cell, Grid, Item, Row, Segment, lay_out }
 
 pub fn item(first: Int, last: Int, priority: Int = 0) -> Item { Item { first, last, priority } }
@@ -32,4 +32,29 @@ pub fn rows_of(items: [Item], grid: Grid) -> List<Text> { lay_out(items, grid).r
 // A row's segments, as (column, width).
 pub fn columns_of(items: [Item], grid: Grid, row: Int = 0) -> List<(Int, Int)> {
   lay_out(items, grid).rows[row].segments.map(bar => (bar.column, bar.width))
+}
+
+// Draws each row as a line for each lane. Items are letters from a, with < and > where they
+// continue, and a count is + and its number.
+pub fn picture(items: [Item], grid: Grid) -> Text {
+  layout = lay_out(items, grid)
+  var lines = List<Text>()
+  for row in layout.rows {
+    var slots = List.filled(grid.lanes, List<Text>.filled(layout.column_count, " . "))
+    for bar in row.segments {
+      for at in 0..bar.width {
+        before = if at == 0 and bar.continues_before { "<" } else { " " }
+        after = if at == bar.width - 1 and bar.continues_after { ">" } else { " " }
+        slots[bar.lane][bar.column + at] = "{before}{Char(u8(97 + bar.item))}{after}"
+      }
+    }
+
+    for cell in row.cells {
+      if not cell.hidden.is_empty() { slots[grid.lanes - 1][cell.column] = "+{cell.hidden.size} " }
+    }
+
+    for lane in slots { lines.push("|{lane.join("")}|") }
+  }
+
+  lines.join("\n")
 }

@@ -1,4 +1,4 @@
-// The cases that the owner gave for pinned items, and some odd ones.
+// When pins go first, what that changes, and how hidden pins are counted.
 import weekbars { Grid, lay_out }
 import ./notation { columns_of, item, pin, rows_of }
 

@@ -3,6 +3,7 @@
 import random
 import tasks
 import weekbars { Grid, Item, Layout, lay_out }
+import ./notation { item }
 
 // What a caller can expect to pay for: each item and cell, each cell that an item covers, and in
 // each row, each different stretch of cells times the lanes that the row could fill.
@@ -68,6 +69,20 @@ test "work keeps within its allowance, whatever the calendar's shape" (seed: u32
     pinned = items.map(item => Item { ..item, pinned: rng.below(one_in) == 0 })
     expect lay_out_within(work * 2, pinned, grid).column_count == cells_per_row
   }
+}
+
+test "a tall pile on one day gets its lanes quickly" {
+  items = List.filled(30_000, item(3, 3))
+  layout = lay_out_within(1s, items, Grid { cell_count: 7, lanes: Int.max_value() })
+  expect layout.rows[0].segments.map(bar => bar.lane) == List.filled_by(items.size, lane => lane)
+}
+
+test "long bars in a wide row get their lanes quickly" {
+  // Each starts before those that chose ahead of it, so it's a long way from its start to a clash.
+  items = List.filled_by(1_000, at => item(10 * at, 10 * at + 9_999, priority: at))
+  grid = Grid { cell_count: 20_000, cells_per_row: 20_000, lanes: Int.max_value() }
+  expect lay_out_within(1s, items, grid).rows[0].segments.map(bar => (bar.item, bar.lane))
+    == List.filled_by(items.size, lane => (items.size - 1 - lane, lane))
 }
 
 test "a pile of pins in the middle of long bars is found without walking along them" {
