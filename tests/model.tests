@@ -180,21 +180,23 @@ test "extreme cells and priorities agree with the model" (seed: u32) {
   }
 }
 
+// An item that's now and then extreme, and may be pinned.
+fn mixed_item(edit rng: random.Rng, cell_count: Int, pin_one_in: Int) -> Item {
+  item = if rng.below(20) == 0 {
+    extreme_item(edit rng, cell_count)
+  } else {
+    random_item(edit rng, cell_count)
+  }
+
+  Item { ..item, pinned: rng.below(pin_one_in) == 0 }
+}
+
 test "calendars with a few, many or all items pinned agree with the model" (seed: u32) {
   var rng = random.new(seed)
-  for one_in in [20, 10, 5, 3, 2, 1] {
+  for pin_one_in in [20, 10, 5, 3, 2, 1] {
     var grid = random_grid(edit rng)
     if rng.below(3) == 0 { grid.cells_per_row *= 4 }
-    items = List.filled_by(rng.below(40), _ => {
-      item = if rng.below(20) == 0 {
-        extreme_item(edit rng, grid.cell_count)
-      } else {
-        random_item(edit rng, grid.cell_count)
-      }
-
-      Item { ..item, pinned: rng.below(one_in) == 0 }
-    })
-
+    items = List.filled_by(rng.below(40), _ => mixed_item(edit rng, grid.cell_count, pin_one_in))
     expect lay_out(items, grid) == model(items, grid)
   }
 }
@@ -210,13 +212,15 @@ test "with lanes to spare, calendars agree with the model and hide nothing" (see
   }
 }
 
-test "every three items over a small grid agree with the model" {
+// Tries every list of three items that lie inside the grid, with each of these values of `pinned`.
+fn expect_every_three_to_agree(grid: Grid, pins: [Bool]) {
   var choices = List<Item>()
-  for first in 0..5 {
-    for last in first..5 { choices.push(Item { first, last }) }
+  for first in 0..grid.cell_count {
+    for last in first..grid.cell_count {
+      choices += pins.map(pinned => Item { first, last, pinned })
+    }
   }
 
-  grid = Grid { cell_count: 5, cells_per_row: 4, lanes: each(1..4), hidden_cells: [each(-1..5)] }
   for a in choices {
     for b in choices {
       for c in choices { expect lay_out([a, b, c], grid) == model([a, b, c], grid) }
@@ -224,20 +228,14 @@ test "every three items over a small grid agree with the model" {
   }
 }
 
-test "every three items in a short row, pinned or not, agree with the model" {
-  var choices = List<Item>()
-  for first in 0..4 {
-    for last in first..4 {
-      choices += [Item { first, last }, Item { first, last, pinned: true }]
-    }
-  }
+test "every three items over a small grid agree with the model" {
+  grid = Grid { cell_count: 5, cells_per_row: 4, lanes: each(1..4), hidden_cells: [each(-1..5)] }
+  expect_every_three_to_agree(grid, pins: [false])
+}
 
+test "every three items in a short row, pinned or not, agree with the model" {
   grid = Grid { cell_count: 4, lanes: each(1..3), hidden_cells: [each(-1..4)] }
-  for a in choices {
-    for b in choices {
-      for c in choices { expect lay_out([a, b, c], grid) == model([a, b, c], grid) }
-    }
-  }
+  expect_every_three_to_agree(grid, pins: [false, true])
 }
 
 // These checks don't use the model, which could share a misreading with the code.
@@ -261,16 +259,7 @@ test "bars that run on agree with the model, only grow and never overlap" (seed:
     if rng.below(3) == 0 { grid.cells_per_row *= 4 }
     if rng.below(5) == 0 { grid.lanes = Int.max_value() }
     grid.hidden_cells = List.filled_by(blank_count, _ => rng.below(45) - 1) + [extreme(edit rng)]
-    items = List.filled_by(rng.below(30), _ => {
-      item = if rng.below(20) == 0 {
-        extreme_item(edit rng, grid.cell_count)
-      } else {
-        random_item(edit rng, grid.cell_count)
-      }
-
-      Item { ..item, pinned: rng.below(5) == 0 }
-    })
-
+    items = List.filled_by(rng.below(30), _ => mixed_item(edit rng, grid.cell_count, pin_one_in: 5))
     asking = Grid { ..grid, run_over_blanks: true }
     layout = lay_out(items, asking)
     expect layout == model(items, asking)
@@ -279,19 +268,10 @@ test "bars that run on agree with the model, only grow and never overlap" (seed:
 }
 
 test "every three items agree with the model when bars run on, whichever cells are blank" {
-  var choices = List<Item>()
-  for first in 0..4 {
-    for last in first..4 { choices.push(Item { first, last }) }
-  }
-
   var grid = Grid { cell_count: 4, lanes: each(1..4), run_over_blanks: true }
   for number in 0..4 {
     if each(false, true) { grid.hidden_cells.push(number) }
   }
 
-  for a in choices {
-    for b in choices {
-      for c in choices { expect lay_out([a, b, c], grid) == model([a, b, c], grid) }
-    }
-  }
+  expect_every_three_to_agree(grid, pins: [false])
 }
