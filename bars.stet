@@ -2,10 +2,16 @@
 
 part of weekbars
 
-// The parts of items that are in one row. The item with index owners[i] covers the row's cells at
-// the positions spans[i]. pinned[i] repeats its pin, since it's slow to look up in a busy month.
-// They're in the order that they want lanes, and pins_first says which order that is.
-data Pieces { owners: List<Int>, spans: List<Span>, pinned: List<Bool>, pins_first: Bool }
+// The parts of items that are in one row, in the order that they want lanes. The item with index
+// owners[i] covers the row's cells at the positions spans[i]. pinned[i] repeats its pin, since it's
+// slow to look up in a busy month.
+data Pieces {
+  owners: List<Int>,
+  spans: List<Span>,
+  pinned: List<Bool>,
+  // How many pins have been sent to the front. Pins go first in a row if it has any such leaders.
+  leaders: Int = 0,
+}
 
 // How a row's lanes are shared out. Piece i is drawn whole in the lane plan.assigned[i]. The pieces
 // that have none share the last lane, which goes to a count at each position that's crowded.
@@ -70,66 +76,71 @@ fn settle_row(items: [Item], queue: [Int], grid: Grid, hidden: HiddenDays, row: 
 
   claim result.is_settled(items, grid, row)
 
-  usual = lay_out_row(items, queue, shown_cells(grid, hidden, row), grid.lanes, pins_first: false)
+  cells = shown_cells(grid, hidden, row)
+  pieces = cut(items, queue, cells)
+  usual = lay_out_row(items, pieces, cells, grid.lanes)
   if usual.cells.all(cell => cell.hidden_pins == 0) { return usual }
 
-  cells = shown_cells(grid, hidden, row)
-  redone = lay_out_row(items, with_pins_first(queue, items), cells, grid.lanes, pins_first: true)
+  reordered = pieces.with_pins_first()
+  fresh_cells = shown_cells(grid, hidden, row)
+  proof reordered_pieces_match(reordered, pieces, items, fresh_cells)
+  proof hidden_pin_is_a_leader(usual, reordered, items, fresh_cells, grid.lanes)
+  redone = lay_out_row(items, reordered, fresh_cells, grid.lanes)
   proof redone_row_keeps_the_rules(redone, usual, items, grid.lanes)
   redone
 }
 
-// Moves the pinned items to the front, and otherwise keeps the queue's order.
-fn with_pins_first(queue: [Int], items: [Item]) -> List<Int> {
-  proved require is_queue(queue, items, pins_first: false)
+// Moves the pinned pieces to the front, and otherwise keeps their order.
+fn Pieces.with_pins_first(self) -> Pieces {
+  proved require @owners.size == @spans.size == @pinned.size
 
-  claim is_queue(result, items, pins_first: true)
-  claim every index in queue { result.has(index) }
+  claim result.have_pins_first_from(self)
 
-  queue.filter(index => items[index].pinned) + queue.filter(index => not items[index].pinned)
+  all = List.filled_by(@owners.size, piece => piece)
+  pins = all.filter(piece => @pinned[piece])
+  order = pins + all.filter(piece => not @pinned[piece])
+  moved = Pieces {
+    owners: order.map(piece => @owners[piece]),
+    spans: order.map(piece => @spans[piece]),
+    pinned: order.map(piece => @pinned[piece]),
+    leaders: pins.size,
+  }
+
+  prove moved.are_picked_from(self, order)
+  moved
 }
 
-fn lay_out_row(
-  items: [Item],
-  queue: [Int],
-  take cells: List<Cell>,
-  lane_count: Int,
-  pins_first: Bool,
-) -> Row {
-  proved require lane_count >= 1
-    and is_queue(queue, items, pins_first)
-    and has_all(queue, items, cells)
+fn lay_out_row(items: [Item], pieces: Pieces, take cells: List<Cell>, lane_count: Int) -> Row {
+  proved require lane_count >= 1 and pieces.match_items(items, cells)
+  proved require has_all(pieces.owners, items, cells)
   proved require are_in_order(cells), every cell in cells { cell.hides_nothing() }
 
   claim are_same_cells(result.cells, old cells)
-  claim result.pins_first == pins_first and result.follows_its_order(items, lane_count)
+  claim result.pins_first == pieces.have_leaders() and result.follows_its_order(items, lane_count)
   claim every bar in result.segments { bar.ends_on(result.cells) }
 
-  pieces = cut(items, queue, cells, pins_first)
-  leaders = if pins_first { pieces.pinned.partition_point(pinned => pinned) } else { 0 }
-  proof longer_items_do_not_fit_inside(pieces, leaders, items, cells)
-
+  proof longer_items_do_not_fit_inside(pieces, items, cells)
   last_lane = lane_count - 1
-  assigned = lanes.assign(pieces.spans, leaders, cells.size, last_lane)
+  assigned = lanes.assign(pieces.spans, pieces.leaders, cells.size, last_lane)
   crowded = lanes.find_crowded(pieces.spans, cells.size, assigned)
   plan = Plan { assigned, crowded, last_lane }
   segments = segments_of(items, pieces, plan, cells)
   list_hidden(pieces, plan, edit cells)
-  row = Row { cells, segments, pins_first }
+  row = Row { cells, segments, pins_first: pieces.leaders > 0 }
   proof row_follows_its_order(row, items, pieces, plan, lane_count)
   row
 }
 
 // An item that's only on hidden days in this row has no piece, and so takes no lane.
-fn cut(items: [Item], queue: [Int], cells: [Cell], pins_first: Bool) -> Pieces {
-  proved require is_queue(queue, items, pins_first)
+fn cut(items: [Item], queue: [Int], cells: [Cell]) -> Pieces {
+  proved require is_queue(queue, items, pins_first: false)
     and has_all(queue, items, cells)
     and are_in_order(cells)
 
   claim result.match_items(items, cells) and has_all(result.owners, items, cells)
-  claim result.pins_first == pins_first
+  claim result.leaders == 0
 
-  var pieces = Pieces { owners: [], spans: [], pinned: [], pins_first }
+  var pieces = Pieces { owners: [], spans: [], pinned: [] }
   pieces.owners.reserve(queue.size)
   pieces.spans.reserve(queue.size)
   pieces.pinned.reserve(queue.size)

@@ -11,7 +11,7 @@ proof fn hidden_at_most_once(
   n: Int,
   index: Int,
 ) {
-  require is_queue(pieces.owners, items, pieces.pins_first)
+  require is_queue(pieces.owners, items, pieces.have_leaders())
 
   claim hidden_at(pieces, plan, place, n).count_of(index) <= 1
 

@@ -3,6 +3,20 @@
 
 part of weekbars
 
+proof fn hidden_pin_is_a_leader(
+  usual: Row,
+  pieces: Pieces,
+  items: [Item],
+  cells: [Cell],
+  lane_count: Int,
+) {
+  require are_same_cells(usual.cells, cells) and counts_are_real(usual, items, lane_count)
+  require usual.hides_a_pin(items) and has_all(pieces.owners, items, cells)
+  require pieces.match_pins(items) and pieces.lead_with_pins()
+
+  claim pieces.have_leaders()
+}
+
 proof fn redone_row_keeps_the_rules(row: Row, usual: Row, items: [Item], lane_count: Int) {
   require row.pins_first and row.follows_its_order(items, lane_count)
   require usual.is_usual_for(row.cells, items, lane_count) and usual.hides_a_pin(items)

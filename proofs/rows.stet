@@ -4,7 +4,7 @@ part of weekbars
 
 spec fn is_made_from(row: Row, items: [Item], pieces: Pieces, plan: Plan) -> Bool {
   are_in_order(row.cells)
-    and row.pins_first == pieces.pins_first
+    and row.pins_first == pieces.have_leaders()
     and plan.fits(pieces, row.cells.size)
     and pieces.match_items(items, row.cells)
     and has_all(pieces.owners, items, row.cells)
@@ -65,9 +65,9 @@ proof fn row_follows_its_order(
 }
 
 proof fn hidden_keep_their_order(pieces: Pieces, plan: Plan, items: [Item], place: Int, n: Int) {
-  require is_queue(pieces.owners, items, pieces.pins_first)
+  require is_queue(pieces.owners, items, pieces.have_leaders())
 
-  claim is_queue(hidden_at(pieces, plan, place, n), items, pieces.pins_first)
+  claim is_queue(hidden_at(pieces, plan, place, n), items, pieces.have_leaders())
 
   if n > 0 { hidden_keep_their_order(pieces, plan, items, place, n - 1) }
 }
