@@ -1,7 +1,7 @@
 // Shares out the lanes of one row. It knows nothing of items or days, only of spans that each want
 // a run of positions.
 
-part proofs/demand, proofs/twins
+part proofs/demand, proofs/filling, proofs/twins
 
 // The positions from start up to, but not including, end.
 pub data Span { start: Size, end: Size } where start < end
@@ -70,8 +70,8 @@ fn next_contenders(contenders: [Int], twins: Twins, lanes: [Int?]) -> List<Int> 
     .sorted()
 }
 
-// Gives the lane to each contender in turn, if there's room for it. For each position, latest_lane
-// has the lane that was last given out there.
+// Offers the lane to the contenders that are leaders, and then to the rest. For each position,
+// latest_lane has the lane that was last given out there.
 fn fill_lane(
   spans: [Span],
   leaders: Int,
@@ -93,71 +93,56 @@ fn fill_lane(
     if lanes[i] is none { is_blocked(spans, lanes, i, lane) }
   }
 
-  // Where the leaders in this lane start. They're sorted once, when all the leaders have chosen.
-  var starts = List<Int>(), are_sorted = false
-  for turn, index in contenders {
-    // Only contenders that have had their turn have the lane.
-    invariant only_adds(old lanes, lanes, lane, contenders[..turn])
+  split = contenders.partition_point(index => index < leaders)
+  offer_lane(spans, contenders[..split], [], lane, edit latest_lane, edit lanes)
+  if split == contenders.size { return }
 
-    // No two spans in a lane meet, since latest_lane marks just the positions that this one has
-    // filled.
-    invariant are_below(lanes, lane + 1) and never_collide(spans, lanes)
-    invariant every latest in latest_lane { latest <= lane }
-    invariant every i in 0..spans.size {
-      if lanes[i] == lane {
-        every at in spans[i].start..spans[i].end { latest_lane[at] == lane }
-      }
-    }
+  leader_starts = starts_in_lane(spans, contenders[..split], lanes, lane)
+  offer_lane(spans, contenders[split..], leader_starts, lane, edit latest_lane, edit lanes)
+}
 
-    invariant every at in 0..latest_lane.size {
-      if latest_lane[at] == lane {
-        any i in 0..spans.size { lanes[i] == lane and spans[i].holds(at) }
-      }
-    }
+// Gives the lane to each of the group in turn, if there's room for it. A span that's in its way
+// either holds one of its ends, or lies inside it and begins at one of the `obstacles`.
+fn offer_lane(
+  spans: [Span],
+  group: [Int],
+  obstacles: [Int],
+  lane: Int,
+  edit latest_lane: [Int],
+  edit lanes: [Int?],
+) {
+  proved require is_filling(spans, lanes, latest_lane, lane) and are_next(group, lanes, lane)
+  proved require are_obstacles(obstacles, group, spans, lanes, lane)
 
-    // `starts` is right, and once it's sorted there are no more leaders to come.
-    invariant every i in 0..spans.size {
-      if i < leaders and lanes[i] == lane { starts.has(spans[i].start) }
-    }
+  claim is_filling(spans, lanes, latest_lane, lane)
+  claim have_chosen(group, spans, old lanes, lanes, lane)
 
-    invariant every at in starts { 0 <= at < latest_lane.size and latest_lane[at] == lane }
-    invariant if are_sorted {
-      are_ascending(starts) and turn > 0 and contenders[turn - 1] >= leaders
-    }
+  for turn, index in group {
+    invariant is_filling(spans, lanes, latest_lane, lane)
+    invariant have_chosen(group[..turn], spans, old lanes, lanes, lane)
 
-    // Each contender that was passed over meets an earlier span in this lane.
-    invariant every i in contenders[..turn] {
-      if lanes[i] is none { is_blocked(spans, lanes, i, lane) }
-    }
-
-    // An earlier span that meets this one either holds one of its ends, or is a leader inside it.
     span = spans[index]
-    prove every i in 0..spans.size {
-      if lanes[i] == lane { i <= index }
-    }
-
+    proof room_is_found(spans, group, turn, obstacles, old lanes, lanes, latest_lane, lane)
     if latest_lane[span.start] == lane or latest_lane[span.end - 1] == lane { continue }
-    prove every i in 0..spans.size {
-      if lanes[i] == lane and spans[i].meets(span) {
-        i < leaders <= index and span.holds(spans[i].start)
-      }
-    }
-
-    if index < leaders {
-      starts.push(span.start)
-    } else if not starts.is_empty() {
-      if not are_sorted { starts.sort() }
-      are_sorted = true
-      if span.holds_any(starts) { continue }
-    }
-
-    prove every i in 0..spans.size {
-      if lanes[i] == lane { not spans[i].meets(span) }
-    }
-
+    if span.holds_any(obstacles) { continue }
     lanes[index] = lane
     for at in span.start..span.end { latest_lane[at] = lane }
   }
+}
+
+// Where those of the group that have the lane start, from left to right.
+fn starts_in_lane(spans: [Span], group: [Int], lanes: [Int?], lane: Int) -> List<Int> {
+  proved require lanes.size == spans.size, every i in group { 0 <= i < spans.size }
+
+  claim are_ascending(result) and are_starts_of(result, group, spans, lanes, lane)
+
+  var starts = List<Int>()
+  for index in group {
+    if lanes[index] == lane { starts.push(spans[index].start) }
+  }
+
+  starts.sort()
+  starts
 }
 
 // It searches the positions, since walking a long span for each lane would be far slower.
@@ -225,6 +210,11 @@ fn demand_of(spans: [Span], width: Size, lanes: [Int?]) -> List<Int> {
 pub spec fn Span.holds(self, at: Int) -> Bool { @start <= at < @end }
 
 pub spec fn Span.meets(self, other: Span) -> Bool { @start < other.end and other.start < @end }
+
+// Whether it's within the other span, and reaches neither of its ends.
+pub spec fn Span.lies_inside(self, other: Span) -> Bool {
+  other.start < @start and @end < other.end
+}
 
 // This says what is_sorted does, but a `proved require` can't call that (see weekbars.stet).
 spec fn are_ascending(numbers: [Int]) -> Bool { numbers.sorted((a, b) => a < b) }
@@ -295,19 +285,11 @@ pub spec fn keeps_turns(spans: [Span], lanes: [Int?], limit: Int) -> Bool {
   }
 }
 
-// Whether the only change is that some waiting contenders got the lane.
-spec fn only_adds(before: [Int?], after: [Int?], lane: Int, contenders: [Int]) -> Bool {
-  after.size == before.size and every i in 0..before.size {
-    after[i] == before[i] or (before[i] is none and after[i] == lane and contenders.has(i))
-  }
-}
-
-// Whether a span only lies inside a later one, without reaching either of its ends, if it's a
-// leader and the later one isn't.
+// Whether a span only lies inside a later one if it's a leader and the later one isn't.
 pub spec fn only_leaders_lie_inside(spans: [Span], leaders: Int) -> Bool {
   every i, span in spans {
     every j in 0..i {
-      j < leaders <= i or spans[j].start <= span.start or span.end <= spans[j].end
+      if spans[j].lies_inside(span) { j < leaders <= i }
     }
   }
 }
