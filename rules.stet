@@ -200,24 +200,17 @@ pub spec fn marks_are_right(row: Row, items: [Item]) -> Bool {
   }
 }
 
-// Whether the item with this index goes before the other one in the usual order. No two items tie.
-pub spec fn goes_before(index: Int, other: Int, items: [Item]) -> Bool {
+// Whether the item with this index chooses its lane before the other one, in a row where pins do or
+// don't go first. No two items tie.
+pub spec fn chooses_before(index: Int, other: Int, items: [Item], pins_first: Bool) -> Bool {
   if not (0 <= index < items.size and 0 <= other < items.size) { return false }
   a = items[index]
   b = items[other]
+  if pins_first and a.pinned != b.pinned { return a.pinned }
   if a.last - a.first != b.last - b.first { return a.last - a.first > b.last - b.first }
   if a.priority != b.priority { return a.priority > b.priority }
   if a.first != b.first { return a.first < b.first }
   index < other
-}
-
-// Whether it chooses its lane before the other one, in a row where pins do or don't go first.
-pub spec fn chooses_before(index: Int, other: Int, items: [Item], pins_first: Bool) -> Bool {
-  if pins_first and is_pinned(index, items) != is_pinned(other, items) {
-    return is_pinned(index, items) and 0 <= other < items.size
-  }
-
-  goes_before(index, other, items)
 }
 
 // Whether a bar that chooses before the item has this lane, over one of the item's cells.
@@ -250,23 +243,20 @@ pub spec fn hidden_items_had_no_room(row: Row, items: [Item], lane_count: Int) -
   }
 }
 
-pub spec fn Segment.is_listed_before(self, other: Segment, items: [Item]) -> Bool {
-  if @item == other.item { @column < other.column } else { goes_before(@item, other.item, items) }
-}
-
-// The same, in a row where pins do or don't go first.
-pub spec fn Segment.precedes(self, other: Segment, items: [Item], pins_first: Bool) -> Bool {
-  if pins_first and is_pinned(@item, items) != is_pinned(other.item, items) {
-    return is_pinned(@item, items)
-  }
-
-  @is_listed_before(other, items)
+pub spec fn Segment.is_listed_before(
+  self,
+  other: Segment,
+  items: [Item],
+  pins_first: Bool,
+) -> Bool {
+  if @item == other.item { return @column < other.column }
+  chooses_before(@item, other.item, items, pins_first)
 }
 
 // Rule 5, for the lists.
 pub spec fn lists_are_in_order(row: Row, items: [Item]) -> Bool {
   (every i, bar in row.segments {
-    every j in 0..i { row.segments[j].precedes(bar, items, row.pins_first) }
+    every j in 0..i { row.segments[j].is_listed_before(bar, items, row.pins_first) }
   })
     and every cell in row.cells {
       every i, index in cell.hidden {
