@@ -41,6 +41,11 @@ pub spec fn Grid.column_of(self, place: Int) -> Int {
   range_list(0, place).count(earlier => not @hidden_columns.has(earlier))
 }
 
+// Whether the cell with this number has a place in that row, and is drawn in this column.
+pub spec fn Grid.puts(self, row: Int, number: Int, column: Int) -> Bool {
+  @places(row, number) and column == @column_of(number - row * @cells_per_row)
+}
+
 // Whether each cell has a higher number and a later column than those before it, and all of them
 // could be in a grid.
 pub spec fn are_in_order(cells: [Cell]) -> Bool {
@@ -55,9 +60,7 @@ pub spec fn are_in_order(cells: [Cell]) -> Bool {
 pub spec fn are_cells_of(cells: [Cell], grid: Grid, row: Int) -> Bool {
   are_in_order(cells)
     and (every cell in cells { grid.shows(row, cell.number) })
-    and (every cell in cells {
-      cell.column == grid.column_of(cell.number - row * grid.cells_per_row)
-    })
+    and (every cell in cells { grid.puts(row, cell.number, cell.column) })
     and every number in 0..grid.cell_count {
       if grid.shows(row, number) {
         any cell in cells { cell.number == number }
@@ -191,13 +194,16 @@ pub spec fn counts_are_real(row: Row, items: [Item], lane_count: Int) -> Bool {
   }
 }
 
+// Whether the bar is marked as continuing at just the ends where its item goes on.
+pub spec fn Segment.is_marked_right(self, items: [Item]) -> Bool {
+  0 <= @item < items.size
+    and @continues_before == (items[@item].first < @first)
+    and @continues_after == (@last < items[@item].last)
+}
+
 // Rule 6.
 pub spec fn marks_are_right(row: Row, items: [Item]) -> Bool {
-  every bar in row.segments {
-    0 <= bar.item < items.size
-      and bar.continues_before == (items[bar.item].first < bar.first)
-      and bar.continues_after == (bar.last < items[bar.item].last)
-  }
+  every bar in row.segments { bar.is_marked_right(items) }
 }
 
 // Whether the item with this index chooses its lane before the other one, in a row where pins do or
@@ -329,19 +335,14 @@ pub spec fn Row.keeps_the_rules(self, items: [Item], lane_count: Int) -> Bool {
     and only_pins_hide_pins(self, items, lane_count)
 }
 
-// Whether a bar may start or end on the cell with this number, and if so is drawn in this column.
-pub spec fn Grid.allows_end(self, row: Int, number: Int, column: Int) -> Bool {
-  (if @run_over_blanks { @places(row, number) } else { @shows(row, number) })
-    and column == @column_of(number - row * @cells_per_row)
-}
-
-// Rule 7, for where a bar may end.
+// Rule 7, for where a bar may end: on cells of its item, which are shown unless bars run on.
 pub spec fn ends_are_allowed(row: Row, items: [Item], grid: Grid, at: Int) -> Bool {
   every bar in row.segments {
     0 <= bar.item < items.size
       and items[bar.item].first <= bar.first <= bar.last <= items[bar.item].last
-      and grid.allows_end(at, bar.first, bar.column)
-      and grid.allows_end(at, bar.last, bar.column + bar.width - 1)
+      and grid.puts(at, bar.first, bar.column)
+      and grid.puts(at, bar.last, bar.column + bar.width - 1)
+      and (grid.run_over_blanks or (grid.shows(at, bar.first) and grid.shows(at, bar.last)))
   }
 }
 

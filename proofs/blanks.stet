@@ -31,8 +31,7 @@ spec fn Segment.extends(self, bar: Segment, items: [Item], placed: [Cell]) -> Bo
     and items[@item].first <= @first <= bar.first
     and bar.last <= @last <= items[@item].last
     and @ends_on(placed)
-    and @continues_before == (items[@item].first < @first)
-    and @continues_after == (@last < items[@item].last)
+    and @is_marked_right(items)
 }
 
 // Whether `long` is the bar, run on as far as it can after the first n of `longer` have.

@@ -2,11 +2,6 @@
 
 part of weekbars
 
-// Whether the cell with this number has a place in the grid's row, in this column.
-spec fn Grid.puts(self, row: Int, number: Int, column: Int) -> Bool {
-  @places(row, number) and column == @column_of(number - row * @cells_per_row)
-}
-
 spec fn Segment.shares_no_cell_with(self, other: Segment) -> Bool {
   @lane != other.lane or @last < other.first or other.last < @first
 }

@@ -110,17 +110,19 @@ proof fn longer_items_do_not_fit_inside(pieces: Pieces, items: [Item], cells: [C
   }
 }
 
+// Whether the bar begins and ends on cells of this list. The steps know cells and not the grid, and
+// ends_are_allowed follows from this once the cells are known to be the grid's.
+spec fn Segment.ends_on(self, cells: [Cell]) -> Bool {
+  @width >= 1
+    and (any cell in cells { cell.number == @first and cell.column == @column })
+    and any cell in cells { cell.number == @last and cell.column == @column + @width - 1 }
+}
+
 // Whether the bar is over just the cells at the span's positions, and is marked to suit its item.
 spec fn Segment.spans(self, span: Span, items: [Item], cells: [Cell]) -> Bool {
-  if not (span.end <= cells.size and 0 <= @item < items.size) { return false }
-  first = cells[span.start]
-  last = cells[span.end - 1]
-  @first == first.number
-    and @last == last.number
-    and @column == first.column
-    and @column + @width - 1 == last.column
-    and @continues_before == (items[@item].first < @first)
-    and @continues_after == (@last < items[@item].last)
+  span.end <= cells.size
+    and @ends_on(cells)
+    and @is_marked_right(items)
     and every place, cell in cells { @is_over(cell) == span.holds(place) }
 }
 
@@ -133,13 +135,6 @@ spec fn shows(pieces: Pieces, plan: Plan, at: Int, place: Int) -> Bool {
   0 <= at < pieces.spans.size
     and pieces.spans[at].holds(place)
     and not hides(pieces, plan, at, place)
-}
-
-// Whether the bar begins and ends on these cells.
-spec fn Segment.ends_on(self, cells: [Cell]) -> Bool {
-  @width >= 1
-    and (any cell in cells { cell.number == @first and cell.column == @column })
-    and any cell in cells { cell.number == @last and cell.column == @column + @width - 1 }
 }
 
 // Whether the bar is one of those for piece number at.
@@ -155,11 +150,9 @@ spec fn draws(
     and at < pieces.owners.size
     and bar.item == pieces.owners[at]
     and bar.lane == (plan.assigned[at] else plan.last_lane)
-    and 0 <= bar.item < items.size
     and bar.ends_on(cells)
+    and bar.is_marked_right(items)
     and follows_item(bar, items[bar.item], cells)
-    and bar.continues_before == (items[bar.item].first < bar.first)
-    and bar.continues_after == (bar.last < items[bar.item].last)
     and is_over_a_run(bar, at, pieces, plan, cells)
 }
 
