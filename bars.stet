@@ -76,13 +76,13 @@ fn settle_row(items: [Item], queue: [Int], grid: Grid, hidden: HiddenDays, row: 
 
   claim result.is_settled(items, grid, row)
 
-  cells = shown_cells(grid, hidden, row)
+  cells = row_cells(grid, hidden, row)
   pieces = cut(items, queue, cells)
   usual = lay_out_row(items, pieces, cells, grid.lanes)
   if usual.cells.all(cell => cell.hidden_pins == 0) { return usual }
 
   reordered = pieces.with_pins_first()
-  fresh_cells = shown_cells(grid, hidden, row)
+  fresh_cells = row_cells(grid, hidden, row)
   proof reordered_pieces_match(reordered, pieces, items, fresh_cells)
   proof hidden_pin_is_a_leader(usual, reordered, items, fresh_cells, grid.lanes)
   redone = lay_out_row(items, reordered, fresh_cells, grid.lanes)
@@ -154,7 +154,7 @@ fn cut(items: [Item], queue: [Int], cells: [Cell]) -> Pieces {
       }
     }
 
-    span = span_of(items[index], cells) else continue
+    span = span_of(items[index].first, items[index].last, cells) else continue
     pieces.owners.push(index)
     pieces.spans.push(span)
     pieces.pinned.push(items[index].pinned)
@@ -243,16 +243,16 @@ fn list_hidden(pieces: Pieces, plan: Plan, edit cells: [Cell]) {
   }
 }
 
-// The positions in cells of those that the item covers, or none if it covers none of them.
-fn span_of(item: Item, cells: [Cell]) -> Span? {
+// The positions in cells of those that are numbered from first to last, or none if there are none.
+fn span_of(first: Int, last: Int, cells: [Cell]) -> Span? {
   proved require are_in_order(cells)
 
   claim if result is some(span) { span.end <= cells.size }
   claim every place, cell in cells {
-    item.covers(cell.number) == (result is some(span) and span.holds(place))
+    (first <= cell.number <= last) == (result is some(span) and span.holds(place))
   }
 
-  start = cells.partition_point(cell => cell.number < item.first)
-  end = cells.partition_point(cell => cell.number <= item.last)
+  start = cells.partition_point(cell => cell.number < first)
+  end = cells.partition_point(cell => cell.number <= last)
   if start < end { Span { start, end } } else { none }
 }

@@ -2,32 +2,28 @@
 
 part of weekbars
 
-fn run_on(edit rows: [Row], items: [Item], grid: Grid) {
-  proved require grid.is_valid() and grid.run_over_blanks and rows.size == row_count(grid)
-  proved require every at, row in rows { row.is_settled(items, grid, at) }
+fn Row.run_over_blanks(edit self, items: [Item], grid: Grid, hidden: HiddenDays, at: Int) {
+  proved require grid.is_valid() and 0 <= at < row_count(grid) and hidden.are_those_of(grid)
+  proved require grid.run_over_blanks and @is_settled(items, grid, at)
 
-  claim every at, row in rows { row.is_finished(items, grid, at) }
+  claim @is_finished(items, grid, at)
 
-  // The cells that have a place are those that would be shown if none were blank.
-  filled = Grid { ..grid, hidden_cells: [] }
-  hidden = HiddenDays { columns: Set.of(grid.hidden_columns), cells: Set() }
-  for at, edit row in rows {
-    placed = shown_cells(filled, hidden, at)
-    spec short = row
-
-    // The filled grid shows just the cells that have a place in this one.
-    proof filled_cells_are_places(placed, grid, at)
-    proof settled_row_is_ready(short, items, grid, at, placed)
-    row.segments = lengthened(row.segments, items, row.cells, placed)
-    proof longer_row_is_finished(row, short, items, grid, at, placed)
-  }
+  placed = row_cells(grid, hidden, at, with_blanks: true)
+  proof settled_row_is_ready(self, items, grid, at, placed)
+  @segments = share_out_blanks(@segments, items, @cells, placed)
+  proof longer_row_is_finished(self, old self, items, grid, at, placed)
 }
 
 // `placed` has the row's cell in each column, whether it's shown or blank. Items that only meet on
 // hidden days can share a lane, so two bars may reach the same blank. The earlier bar gets it.
-fn lengthened(bars: [Segment], items: [Item], cells: [Cell], placed: [Cell]) -> List<Segment> {
+fn share_out_blanks(
+  bars: [Segment],
+  items: [Item],
+  cells: [Cell],
+  placed: [Cell],
+) -> List<Segment> {
   proved require are_in_order(cells) and are_in_order(placed) and are_ready(bars, items, cells)
-  proved require every cell in cells { has_number(placed, cell.number) }
+  proved require every bar in bars { bar.ends_on(placed) }
 
   claim result.size == bars.size and have_run_on(result, bars, items, cells, placed)
 
@@ -44,7 +40,7 @@ fn lengthened(bars: [Segment], items: [Item], cells: [Cell], placed: [Cell]) -> 
     left_limit = lasts.get((bar.lane, left)) else left
     right_limit = firsts.get((bar.lane, right)) else right
     proof limits_are_right(longer, bars, items, cells, placed, firsts, lasts, left, right)
-    long = stretched(bar, left_limit, right_limit, items, placed)
+    long = redraw_between(bar, left_limit, right_limit, items, placed)
     proof one_more_has_run_on(longer, long, bars, items, cells, placed, left_limit, right_limit)
     if long.first < bar.first { firsts[(bar.lane, bar.first)] = long.first }
     if long.last > bar.last { lasts[(bar.lane, bar.last)] = long.last }
@@ -75,21 +71,15 @@ fn shown_after(number: Int, cells: [Cell]) -> Int {
 }
 
 // Draws the bar over all its item's cells that are between the limits, which aren't included.
-fn stretched(bar: Segment, left: Int, right: Int, items: [Item], placed: [Cell]) -> Segment {
-  proved require are_in_order(placed) and 0 <= bar.item < items.size
-  proved require has_number(placed, bar.first) and has_number(placed, bar.last)
-  proved require items[bar.item].first <= bar.first <= bar.last <= items[bar.item].last
+fn redraw_between(bar: Segment, left: Int, right: Int, items: [Item], placed: [Cell]) -> Segment {
+  proved require are_in_order(placed) and bar.is_drawn_on(placed, items)
   proved require left < bar.first and bar.last < right
 
-  claim result.extends(bar, items, placed) and fills(result, items[bar.item], left, right, placed)
+  claim result.is_no_shorter_than(bar) and result.is_drawn_on(placed, items)
+  claim fills(result, items[bar.item], left, right, placed)
 
   item = items[bar.item]
-  first = max(item.first, left + 1)
-  last = min(item.last, right - 1)
-  span = Span {
-    start: placed.partition_point(cell => cell.number < first),
-    end: placed.partition_point(cell => cell.number <= last),
-  }
-
+  span = span_of(max(item.first, left + 1), min(item.last, right - 1), placed)
+    else panic("the bar's own cells are between the limits")
   segment_of(items, bar.item, bar.lane, span, placed)
 }

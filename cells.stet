@@ -25,32 +25,36 @@ fn column_count(grid: Grid, hidden: HiddenDays) -> Int {
   grid.cells_per_row - hidden.columns.size
 }
 
-fn shown_cells(grid: Grid, hidden: HiddenDays, row: Int) -> List<Cell> {
+// The row's shown cells, from left to right. With its blanks too, there's a cell in each column.
+fn row_cells(grid: Grid, hidden: HiddenDays, row: Int, with_blanks: Bool = false) -> List<Cell> {
   proved require grid.is_valid() and 0 <= row < row_count(grid) and hidden.are_those_of(grid)
 
-  claim are_cells_of(result, grid, row)
+  claim if with_blanks { are_places_of(result, grid, row) } else { are_cells_of(result, grid, row) }
   claim every cell in result { cell.hides_nothing() }
 
   start = row * grid.cells_per_row
   var cells = List<Cell>(), column = 0
   for place in 0..min(grid.cells_per_row, grid.cell_count - start) {
     invariant are_in_order(cells) and column == grid.column_of(place)
-    invariant every cell in cells { cell.column == grid.column_of(cell.number - start) }
+    invariant every cell in cells { grid.puts(row, cell.number, cell.column) }
     invariant every cell in cells {
-      grid.shows(row, cell.number)
+      (with_blanks or grid.shows(row, cell.number))
         and cell.number < start + place
         and cell.column < column
         and cell.hides_nothing()
     }
 
     invariant every number in 0..start + place {
-      if grid.shows(row, number) {
-        any cell in cells { cell.number == number }
+      if grid.shows(row, number) or (with_blanks and grid.places(row, number)) {
+        has_number(cells, number)
       }
     }
 
     if hidden.columns.has(place) { continue }
-    if not hidden.cells.has(start + place) { cells.push(Cell { number: start + place, column }) }
+    if with_blanks or not hidden.cells.has(start + place) {
+      cells.push(Cell { number: start + place, column })
+    }
+
     column += 1
   }
 

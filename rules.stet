@@ -431,7 +431,7 @@ pub proof fn pins_only_change_rows_that_need_them(
 }
 
 // Whether the bar is the other one, in the same lane, with ends that are no closer together.
-pub spec fn Segment.lengthens(self, short: Segment) -> Bool {
+pub spec fn Segment.is_no_shorter_than(self, short: Segment) -> Bool {
   @item == short.item
     and @lane == short.lane
     and @first <= short.first
@@ -451,7 +451,7 @@ pub proof fn running_on_only_lengthens(row: Row, plain: Row, items: [Item], grid
 
   claim row.cells == plain.cells and row.pins_first == plain.pins_first
   claim row.segments.size == plain.segments.size
-  claim every i, bar in row.segments { bar.lengthens(plain.segments[i]) }
+  claim every i, bar in row.segments { bar.is_no_shorter_than(plain.segments[i]) }
 
   only_ends_can_differ(row, plain, items, grid, at)
   numbers_are_right(row, items, grid, at)

@@ -143,15 +143,13 @@ pub fn lay_out(items: [Item], grid: Grid) -> Layout fails Problem {
 
   hidden = HiddenDays { columns: Set.of(grid.hidden_columns), cells: Set.of(grid.hidden_cells) }
   var rows = List<Row>()
-  for row, queue in queues_by_row(items, grid) {
-    invariant rows.size == row and every at, done in rows { done.is_settled(items, grid, at) }
+  for at, queue in queues_by_row(items, grid) {
+    invariant rows.size == at and every i, done in rows { done.is_finished(items, grid, i) }
 
-    rows.push(settle_row(items, queue, grid, hidden, row))
-  }
-
-  if grid.run_over_blanks { run_on(edit rows, items, grid) }
-  prove every at, row in rows { row.is_finished(items, grid, at) } by {
-    if not grid.run_over_blanks { settled_row_is_finished(row, items, grid, at) }
+    var row = settle_row(items, queue, grid, hidden, at)
+    proof settled_row_is_finished(row, items, grid, at)
+    if grid.run_over_blanks { row.run_over_blanks(items, grid, hidden, at) }
+    rows.push(row)
   }
 
   proof rows_fit(rows, items, grid)

@@ -3,35 +3,27 @@
 part of weekbars
 
 proof fn settled_row_is_finished(row: Row, items: [Item], grid: Grid, at: Int) {
-  require row.is_settled(items, grid, at) and not grid.run_over_blanks
+  require row.is_settled(items, grid, at)
 
-  claim row.is_finished(items, grid, at)
+  claim if not grid.run_over_blanks { row.is_finished(items, grid, at) }
 }
 
 spec fn has_number(cells: [Cell], number: Int) -> Bool {
   any cell in cells { cell.number == number }
 }
 
-// Whether the bars start and end on shown cells that their items cover, and don't overlap.
-spec fn are_ready(bars: [Segment], items: [Item], cells: [Cell]) -> Bool {
-  every i, bar in bars {
-    0 <= bar.item < items.size
-      and items[bar.item].first <= bar.first <= bar.last <= items[bar.item].last
-      and has_number(cells, bar.first)
-      and has_number(cells, bar.last)
-      and every j in 0..i { bar.shares_no_cell_with(bars[j]) }
-  }
+// Whether the bar ends on cells of this list that its item covers, and is marked to suit its item.
+spec fn Segment.is_drawn_on(self, cells: [Cell], items: [Item]) -> Bool {
+  @ends_on(cells)
+    and @is_marked_right(items)
+    and items[@item].first <= @first <= @last <= items[@item].last
 }
 
-// Whether this is the other bar, drawn over as much of its item or more.
-spec fn Segment.extends(self, bar: Segment, items: [Item], placed: [Cell]) -> Bool {
-  @item == bar.item
-    and @lane == bar.lane
-    and 0 <= @item < items.size
-    and items[@item].first <= @first <= bar.first
-    and bar.last <= @last <= items[@item].last
-    and @ends_on(placed)
-    and @is_marked_right(items)
+// Whether the bars are drawn on these cells, and don't overlap.
+spec fn are_ready(bars: [Segment], items: [Item], cells: [Cell]) -> Bool {
+  every i, bar in bars {
+    bar.is_drawn_on(cells, items) and every j in 0..i { bar.shares_no_cell_with(bars[j]) }
+  }
 }
 
 // Whether `long` is the bar, run on as far as it can after the first n of `longer` have.
@@ -45,7 +37,8 @@ spec fn has_run_on(
   placed: [Cell],
 ) -> Bool {
   n <= longer.size
-    and long.extends(bar, items, placed)
+    and long.is_no_shorter_than(bar)
+    and long.is_drawn_on(placed, items)
     and (every cell in cells { long.includes(cell.number) == bar.includes(cell.number) })
     and (every j in 0..n { long.shares_no_cell_with(longer[j]) })
     and every cell in placed {
@@ -169,7 +162,7 @@ proof fn one_more_has_run_on(
 ) {
   require longer.size < bars.size and have_run_on(longer, bars, items, cells, placed)
   require are_in_order(placed) and is_room(left, right, bars[longer.size], longer, cells)
-  require long.extends(bars[longer.size], items, placed)
+  require long.is_no_shorter_than(bars[longer.size]) and long.is_drawn_on(placed, items)
   require fills(long, items[long.item], left, right, placed)
 
   claim have_run_on(longer + [long], bars, items, cells, placed)
@@ -184,17 +177,11 @@ spec fn are_places_of(placed: [Cell], grid: Grid, at: Int) -> Bool {
     }
 }
 
-proof fn filled_cells_are_places(placed: [Cell], grid: Grid, at: Int) {
-  require are_cells_of(placed, Grid { ..grid, hidden_cells: [] }, at)
-
-  claim are_places_of(placed, grid, at)
-}
-
 proof fn settled_row_is_ready(row: Row, items: [Item], grid: Grid, at: Int, placed: [Cell]) {
   require row.is_settled(items, grid, at) and are_places_of(placed, grid, at)
 
   claim are_ready(row.segments, items, row.cells)
-  claim every cell in row.cells { has_number(placed, cell.number) }
+  claim every bar in row.segments { bar.ends_on(placed) }
 
   numbers_are_right(row, items, grid, at)
 }
