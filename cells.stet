@@ -8,13 +8,6 @@ const after_any_grid = Int.max_value()
 // A Grid's lists of hidden days, in a form that's quick to search.
 data HiddenDays { columns: Set<Int>, cells: Set<Int> }
 
-spec fn HiddenDays.are_those_of(self, grid: Grid) -> Bool {
-  (every place: Int { @columns.has(place) == grid.hidden_columns.has(place) })
-    and every number: Int { @cells.has(number) == grid.hidden_cells.has(number) }
-}
-
-spec fn row_count(grid: Grid) -> Int { grid.cell_count.ceil_div(grid.cells_per_row) }
-
 fn column_count(grid: Grid, hidden: HiddenDays) -> Int {
   proved require grid.is_valid()
   proved require every place: Int { hidden.columns.has(place) == grid.hidden_columns.has(place) }

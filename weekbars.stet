@@ -9,8 +9,9 @@ must not panic
 
 import ./lanes { Span }
 
-part cells, bars, blanks, rules, proofs/steps, proofs/rows, proofs/counting, proofs/columns
-part proofs/unique, proofs/pins, proofs/blanks, proofs/ends
+part cells, queues, pieces, rows, bars, blanks, rules
+part proofs/cells, proofs/queues, proofs/pieces, proofs/rows, proofs/bars, proofs/blanks
+part proofs/columns, proofs/counting, proofs/pins, proofs/matching, proofs/ends, proofs/unique
 
 // Something that covers the cells from first to last, both included. It may begin before the grid
 // or end after it. The layout refers to an item by its index in the list that it was given.

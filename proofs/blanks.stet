@@ -2,16 +2,6 @@
 
 part of weekbars
 
-proof fn settled_row_is_finished(row: Row, items: [Item], grid: Grid, at: Int) {
-  require row.is_settled(items, grid, at)
-
-  claim if not grid.run_over_blanks { row.is_finished(items, grid, at) }
-}
-
-spec fn has_number(cells: [Cell], number: Int) -> Bool {
-  any cell in cells { cell.number == number }
-}
-
 // Whether the bar ends on cells of this list that its item covers, and is marked to suit its item.
 spec fn Segment.is_drawn_on(self, cells: [Cell], items: [Item]) -> Bool {
   @ends_on(cells)
@@ -168,15 +158,6 @@ proof fn one_more_has_run_on(
   claim have_run_on(longer + [long], bars, items, cells, placed)
 }
 
-// Whether these are all the cells that have a place in that row, in their columns.
-spec fn are_places_of(placed: [Cell], grid: Grid, at: Int) -> Bool {
-  are_in_order(placed)
-    and (every cell in placed { grid.puts(at, cell.number, cell.column) })
-    and every number in 0..grid.cell_count {
-      if grid.places(at, number) { has_number(placed, number) }
-    }
-}
-
 proof fn settled_row_is_ready(row: Row, items: [Item], grid: Grid, at: Int, placed: [Cell]) {
   require row.is_settled(items, grid, at) and are_places_of(placed, grid, at)
 
@@ -184,64 +165,6 @@ proof fn settled_row_is_ready(row: Row, items: [Item], grid: Grid, at: Int, plac
   claim every bar in row.segments { bar.ends_on(placed) }
 
   numbers_are_right(row, items, grid, at)
-}
-
-proof fn items_still_appear_once(row: Row, short: Row, items: [Item]) {
-  require row.matches(short) and each_item_appears_once(short, items)
-
-  claim each_item_appears_once(row, items)
-}
-
-proof fn lanes_are_still_fair(row: Row, short: Row, items: [Item], lane_count: Int) {
-  require row.matches(short) and bars_are_as_high_as_they_can_be(short, items)
-  require hidden_items_had_no_room(short, items, lane_count)
-  require only_pins_hide_pins(short, items, lane_count)
-
-  claim bars_are_as_high_as_they_can_be(row, items)
-  claim hidden_items_had_no_room(row, items, lane_count)
-  claim only_pins_hide_pins(row, items, lane_count)
-}
-
-proof fn lists_are_still_in_order(row: Row, short: Row, items: [Item], lane_count: Int) {
-  require row.matches(short) and bars_keep_to_one_lane(short, items, lane_count)
-  require bars_are_apart(short, lane_count) and bars_are_apart(row, lane_count)
-  require lists_are_in_order(short, items)
-
-  claim lists_are_in_order(row, items)
-}
-
-proof fn bars_are_still_whole(row: Row, short: Row, items: [Item], lane_count: Int) {
-  require row.matches(short) and bars_keep_to_one_lane(short, items, lane_count)
-  require upper_bars_are_whole(short, items, lane_count)
-  require bars_are_as_long_as_they_can_be(short, items)
-
-  claim bars_keep_to_one_lane(row, items, lane_count)
-  claim upper_bars_are_whole(row, items, lane_count)
-  claim bars_are_as_long_as_they_can_be(row, items)
-}
-
-proof fn counts_are_still_right(row: Row, short: Row, items: [Item], lane_count: Int) {
-  require row.matches(short) and hidden_pins_are_counted(short, items)
-  require counts_have_room(short, lane_count) and counts_are_real(short, items, lane_count)
-  require pins_go_first_where_needed(short, items, lane_count)
-
-  claim counts_have_room(row, lane_count) and counts_are_real(row, items, lane_count)
-  claim hidden_pins_are_counted(row, items) and pins_go_first_where_needed(row, items, lane_count)
-}
-
-// Only the rules about overlaps and marks can tell how far a bar runs on.
-proof fn matching_row_keeps_the_rules(row: Row, short: Row, items: [Item], lane_count: Int) {
-  require row.matches(short) and short.keeps_the_rules(items, lane_count)
-  require bars_are_apart(row, lane_count) and marks_are_right(row, items)
-
-  claim row.keeps_the_rules(items, lane_count)
-
-  bars_are_still_whole(row, short, items, lane_count)
-  counts_are_still_right(row, short, items, lane_count)
-  items_still_appear_once(row, short, items)
-  cells_add_up(row, items, lane_count)
-  lanes_are_still_fair(row, short, items, lane_count)
-  lists_are_still_in_order(row, short, items, lane_count)
 }
 
 spec fn is_run_on_from(row: Row, short: Row, items: [Item], placed: [Cell]) -> Bool {

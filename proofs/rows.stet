@@ -2,6 +2,25 @@
 
 part of weekbars
 
+// Whether this is the grid's row number `at`, before any bar has run on.
+spec fn Row.is_settled(self, items: [Item], grid: Grid, at: Int) -> Bool {
+  are_cells_of(@cells, grid, at)
+    and @keeps_the_rules(items, grid.lanes)
+    and every bar in @segments { bar.ends_on(@cells) }
+}
+
+spec fn Row.is_finished(self, items: [Item], grid: Grid, at: Int) -> Bool {
+  are_cells_of(@cells, grid, at)
+    and @keeps_the_rules(items, grid.lanes)
+    and @has_right_ends(items, grid, at)
+}
+
+proof fn settled_row_is_finished(row: Row, items: [Item], grid: Grid, at: Int) {
+  require row.is_settled(items, grid, at)
+
+  claim if not grid.run_over_blanks { row.is_finished(items, grid, at) }
+}
+
 spec fn is_made_from(row: Row, items: [Item], pieces: Pieces, plan: Plan) -> Bool {
   are_in_order(row.cells)
     and row.pins_first == pieces.have_leaders()

@@ -184,13 +184,6 @@ proof fn is_inside(
   reaches_as_far(other, bar, items[bar.item], b.cells, place)
 }
 
-// Whether the two bars differ at most in how far they run on over blanks.
-spec fn Segment.matches(self, other: Segment, cells: [Cell]) -> Bool {
-  @item == other.item
-    and @lane == other.lane
-    and every cell in cells { @is_over(cell) == other.is_over(cell) }
-}
-
 spec fn has_match(bars: [Segment], bar: Segment, cells: [Cell]) -> Bool {
   any other in bars { bar.matches(other, cells) }
 }
@@ -256,14 +249,6 @@ proof fn bars_line_up(a: [Segment], b: [Segment], row: Row, items: [Item], n: In
   } by {
     prove a[next].leads(a[m], row, items) and b[next].leads(b[k], row, items)
   }
-}
-
-// Whether the rows differ at most in how far their bars run on over blanks.
-spec fn Row.matches(self, other: Row) -> Bool {
-  @cells == other.cells
-    and @pins_first == other.pins_first
-    and @segments.size == other.segments.size
-    and every i, bar in @segments { bar.matches(other.segments[i], @cells) }
 }
 
 proof fn bars_are_listed_in_turn(row: Row, items: [Item], lane_count: Int) {
