@@ -14,12 +14,12 @@ fn segments_of(items: [Item], pieces: Pieces, plan: Plan, cells: [Cell]) -> List
   claim are_drawn(result, items, pieces, plan, cells, pieces.spans.size)
 
   var segments = List<Segment>()
-  for at, span in pieces.spans {
-    invariant are_drawn(segments, items, pieces, plan, cells, at)
+  for piece, span in pieces.spans {
+    invariant are_drawn(segments, items, pieces, plan, cells, piece)
 
-    index = pieces.owners[at]
+    index = pieces.owners[piece]
     spec before = segments
-    if plan.assigned[at] is some(lane) {
+    if plan.assigned[piece] is some(lane) {
       segments.push(segment_of(items, index, lane, span, cells))
       continue
     }
@@ -40,7 +40,7 @@ fn segments_of(items: [Item], pieces: Pieces, plan: Plan, cells: [Cell]) -> List
 fn segment_of(items: [Item], index: Int, lane: Int, span: Span, cells: [Cell]) -> Segment {
   proved require 0 <= index < items.size and span.end <= cells.size and are_in_order(cells)
 
-  claim result.item == index and result.lane == lane and result.spans(span, items, cells)
+  claim result.item == index and result.lane == lane and result.is_drawn_over(span, items, cells)
 
   first = cells[span.start]
   last = cells[span.end - 1]
@@ -62,26 +62,26 @@ fn list_hidden(pieces: Pieces, plan: Plan, edit cells: [Cell]) {
   proved require every cell in cells { cell.hides_nothing() }
 
   claim are_same_cells(cells, old cells)
-  claim every place, cell in cells {
-    cell.hidden == hidden_at(pieces, plan, place, plan.assigned.size)
-      and cell.hidden_pins == pins_hidden_at(pieces, plan, place, plan.assigned.size)
+  claim every position, cell in cells {
+    cell.hidden == owners_hidden_at(pieces, plan, position, plan.assigned.size)
+      and cell.hidden_pins == pins_hidden_at(pieces, plan, position, plan.assigned.size)
   }
 
-  for at, span in pieces.spans {
+  for piece, span in pieces.spans {
     // Each piece adds at most one pin to a cell, so the sum can't overflow. The claims above imply
     // that, but a caller's `claim never panics` is only proved if it's stated.
-    invariant every cell in cells { cell.hidden_pins <= at }
+    invariant every cell in cells { cell.hidden_pins <= piece }
 
-    if plan.assigned[at] is not none { continue }
-    owner = pieces.owners[at]
-    pinned = pieces.pinned[at]
-    for place in span.start..span.end {
-      // Only the cells before this place can have counted this piece.
-      invariant every i, cell in cells { cell.hidden_pins <= at + Int(i < place) }
+    if plan.assigned[piece] is not none { continue }
+    owner = pieces.owners[piece]
+    pinned = pieces.pinned[piece]
+    for position in span.start..span.end {
+      // Only the cells before this position can have counted this piece.
+      invariant every other, cell in cells { cell.hidden_pins <= piece + Int(other < position) }
 
-      if not plan.crowded[place] { continue }
-      cells[place].hidden.push(owner)
-      if pinned { cells[place].hidden_pins += 1 }
+      if not plan.crowded[position] { continue }
+      cells[position].hidden.push(owner)
+      if pinned { cells[position].hidden_pins += 1 }
     }
   }
 }

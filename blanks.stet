@@ -2,16 +2,24 @@
 
 part of weekbars
 
-fn Row.run_over_blanks(edit self, items: [Item], grid: Grid, hidden: HiddenDays, at: Int) {
-  proved require grid.is_valid() and 0 <= at < row_count(grid) and hidden.are_those_of(grid)
-  proved require grid.run_over_blanks and @is_settled(items, grid, at)
+fn Row.run_over_blanks(
+  edit self,
+  items: [Item],
+  grid: Grid,
+  hidden_days: HiddenDays,
+  row_number: Int,
+) {
+  proved require grid.is_valid()
+    and 0 <= row_number < row_count(grid)
+    and hidden_days.are_those_of(grid)
+  proved require grid.run_over_blanks and @is_settled(items, grid, row_number)
 
-  claim @is_finished(items, grid, at)
+  claim @is_finished(items, grid, row_number)
 
-  placed = row_cells(grid, hidden, at, with_blanks: true)
-  proof settled_row_is_ready(self, items, grid, at, placed)
+  placed = row_cells(grid, hidden_days, row_number, with_blanks: true)
+  proof settled_row_is_ready(self, items, grid, row_number, placed)
   @segments = share_out_blanks(@segments, items, @cells, placed)
-  proof longer_row_is_finished(self, old self, items, grid, at, placed)
+  proof longer_row_is_finished(self, old self, items, grid, row_number, placed)
 }
 
 // `placed` has the row's cell in each column, whether it's shown or blank. Items that only meet on
@@ -31,8 +39,8 @@ fn share_out_blanks(
   var firsts = Map<(Int, Int), Int>(), lasts = Map<(Int, Int), Int>()
   var longer = List<Segment>()
   longer.reserve(bars.size)
-  for at, bar in bars {
-    invariant longer.size == at and have_run_on(longer, bars, items, cells, placed)
+  for i, bar in bars {
+    invariant longer.size == i and have_run_on(longer, bars, items, cells, placed)
     invariant records_firsts(firsts, longer, bars) and records_lasts(lasts, longer, bars)
 
     left = shown_before(bar.first, cells)
@@ -56,8 +64,8 @@ fn shown_before(number: Int, cells: [Cell]) -> Int {
 
   claim is_shown_before(result, number, cells)
 
-  at = cells.partition_point(cell => cell.number < number)
-  if at > 0 { cells[at - 1].number } else { -1 }
+  position = cells.partition_point(cell => cell.number < number)
+  if position > 0 { cells[position - 1].number } else { -1 }
 }
 
 // The nearest shown cell after this one, or a number that's after any grid.
@@ -66,8 +74,8 @@ fn shown_after(number: Int, cells: [Cell]) -> Int {
 
   claim is_shown_after(result, number, cells)
 
-  at = cells.partition_point(cell => cell.number <= number)
-  if at < cells.size { cells[at].number } else { after_any_grid }
+  position = cells.partition_point(cell => cell.number <= number)
+  if position < cells.size { cells[position].number } else { after_any_grid }
 }
 
 // Draws the bar over all its item's cells that are between the limits, which aren't included.

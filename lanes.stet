@@ -126,7 +126,7 @@ fn offer_lane(
     if latest_lane[span.start] == lane or latest_lane[span.end - 1] == lane { continue }
     if span.holds_any(obstacles) { continue }
     lanes[index] = lane
-    for at in span.start..span.end { latest_lane[at] = lane }
+    for position in span.start..span.end { latest_lane[position] = lane }
   }
 }
 
@@ -149,9 +149,10 @@ fn starts_in_lane(spans: [Span], group: [Int], lanes: [Int?], lane: Int) -> List
 fn Span.holds_any(self, positions: [Int]) -> Bool {
   proved require are_ascending(positions)
 
-  claim result == any at in positions { @holds(at) }
+  claim result == any position in positions { @holds(position) }
 
-  positions.get(positions.partition_point(at => at < @start)) is some(next) and next < @end
+  positions.get(positions.partition_point(position => position < @start)) is some(next)
+    and next < @end
 }
 
 // For each position, whether two or more waiting spans want it.
@@ -159,7 +160,7 @@ pub fn find_crowded(spans: [Span], width: Size, lanes: [Int?]) -> List<Bool> {
   proved require lanes.size == spans.size, every span in spans { span.end <= width }
 
   claim result.size == width
-  claim every at in 0..width { result[at] == is_crowded(spans, lanes, at) }
+  claim every position in 0..width { result[position] == is_crowded(spans, lanes, position) }
 
   demand_of(spans, width, lanes).map(count => count >= 2)
 }
@@ -171,15 +172,15 @@ pub fn clear_parts(span: Span, crowded: [Bool]) -> List<Span> {
   claim are_clear_parts(result, span, crowded, span.end)
 
   var parts = List<Span>(), start = span.start
-  for at in span.start..span.end {
+  for position in span.start..span.end {
     // The parts before start are done, and the next one is clear from there to here.
-    invariant span.start <= start <= at and (start == span.start or crowded[start - 1])
+    invariant span.start <= start <= position and (start == span.start or crowded[start - 1])
     invariant are_clear_parts(parts, span, crowded, start)
-    invariant every place in start..at { not crowded[place] }
+    invariant every earlier in start..position { not crowded[earlier] }
 
-    if not crowded[at] { continue }
-    if start < at { parts.push(Span { start, end: at }) }
-    start = at + 1
+    if not crowded[position] { continue }
+    if start < position { parts.push(Span { start, end: position }) }
+    start = position + 1
   }
 
   if start < span.end { parts.push(Span { start, end: span.end }) }
@@ -191,15 +192,19 @@ fn demand_of(spans: [Span], width: Size, lanes: [Int?]) -> List<Int> {
   proved require lanes.size == spans.size, every span in spans { span.end <= width }
 
   claim result.size == width
-  claim every at in 0..width { result[at] == waiting_at(spans, lanes, at, spans.size) }
+  claim every position in 0..width {
+    result[position] == waiting_at(spans, lanes, position, spans.size)
+  }
 
   var demand = List.filled(width, 0)
   for index, span in spans {
     // The counts cover the spans before this one.
-    invariant every at in 0..width { demand[at] == waiting_at(spans, lanes, at, index) }
+    invariant every position in 0..width {
+      demand[position] == waiting_at(spans, lanes, position, index)
+    }
 
     if lanes[index] is not none { continue }
-    for at in span.start..span.end { demand[at] += 1 }
+    for position in span.start..span.end { demand[position] += 1 }
   }
 
   demand
@@ -207,7 +212,7 @@ fn demand_of(spans: [Span], width: Size, lanes: [Int?]) -> List<Int> {
 
 // The terms that the claims above use.
 
-pub spec fn Span.holds(self, at: Int) -> Bool { @start <= at < @end }
+pub spec fn Span.holds(self, position: Int) -> Bool { @start <= position < @end }
 
 pub spec fn Span.meets(self, other: Span) -> Bool { @start < other.end and other.start < @end }
 
@@ -239,14 +244,14 @@ pub spec fn never_collide(spans: [Span], lanes: [Int?]) -> Bool {
   }
 }
 
-pub spec fn waits_at(spans: [Span], lanes: [Int?], i: Int, at: Int) -> Bool {
-  0 <= i < spans.size and i < lanes.size and lanes[i] is none and spans[i].holds(at)
+pub spec fn waits_at(spans: [Span], lanes: [Int?], i: Int, position: Int) -> Bool {
+  0 <= i < spans.size and i < lanes.size and lanes[i] is none and spans[i].holds(position)
 }
 
 // Whether two different spans are waiting for the position.
-pub spec fn is_crowded(spans: [Span], lanes: [Int?], at: Int) -> Bool {
+pub spec fn is_crowded(spans: [Span], lanes: [Int?], position: Int) -> Bool {
   any i in 0..spans.size {
-    waits_at(spans, lanes, i, at) and any j in 0..i { waits_at(spans, lanes, j, at) }
+    waits_at(spans, lanes, i, position) and any j in 0..i { waits_at(spans, lanes, j, position) }
   }
 }
 
@@ -256,7 +261,7 @@ pub spec fn Span.is_clear_part_of(self, whole: Span, crowded: [Bool]) -> Bool {
     and @end <= whole.end <= crowded.size
     and (@start == whole.start or crowded[@start - 1])
     and (@end == whole.end or crowded[@end])
-    and every at in @start..@end { not crowded[at] }
+    and every position in @start..@end { not crowded[position] }
 }
 
 // Whether these are all the span's clear parts before the position `end`, from left to right.
@@ -266,8 +271,8 @@ pub spec fn are_clear_parts(parts: [Span], span: Span, crowded: [Bool], end: Int
     and (every i in 0..parts.size {
       every j in 0..i { parts[j].end <= parts[i].start }
     })
-    and every at in span.start..end {
-      crowded[at] or any clear in parts { clear.holds(at) }
+    and every position in span.start..end {
+      crowded[position] or any clear in parts { clear.holds(position) }
     }
 }
 

@@ -8,7 +8,7 @@ fn lanes_of(spans: [(Size, Size)], lane_count: Int, leaders: Int = 0) -> List<In
 // The positions that are crowded once this many lanes have been given out.
 fn crowded_of(spans: [(Size, Size)], lane_count: Int) -> List<Int> {
   crowded = find_crowded(spans_of(spans), 7, lanes_of(spans, lane_count))
-  List.filled_by(7, at => at).filter(at => crowded[at])
+  List.filled_by(7, position => position).filter(position => crowded[position])
 }
 
 test "each span takes the first lane that has room for all of it" {

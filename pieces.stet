@@ -26,11 +26,11 @@ fn cut(items: [Item], queue: [Int], cells: [Cell]) -> Pieces {
   pieces.owners.reserve(queue.size)
   pieces.spans.reserve(queue.size)
   pieces.pinned.reserve(queue.size)
-  for at, index in queue {
+  for turn, index in queue {
     // The pieces so far span just what their owners cover.
     invariant pieces.match_items(items, cells)
-    invariant every owner in pieces.owners { queue[..at].has(owner) }
-    invariant every done in queue[..at] {
+    invariant every owner in pieces.owners { queue[..turn].has(owner) }
+    invariant every done in queue[..turn] {
       every cell in cells {
         if items[done].covers(cell.number) { pieces.owners.has(done) }
       }
@@ -50,8 +50,8 @@ fn span_of(first: Int, last: Int, cells: [Cell]) -> Span? {
   proved require are_in_order(cells)
 
   claim if result is some(span) { span.end <= cells.size }
-  claim every place, cell in cells {
-    (first <= cell.number <= last) == (result is some(span) and span.holds(place))
+  claim every position, cell in cells {
+    (first <= cell.number <= last) == (result is some(span) and span.holds(position))
   }
 
   start = cells.partition_point(cell => cell.number < first)

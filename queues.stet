@@ -3,7 +3,7 @@
 part of weekbars
 
 // Items want lanes in the order of this key. The length is the whole item's, so a long bar keeps
-// its place in a row that holds only its last day. The length and the priority are reversed in a
+// its turn in a row that holds only its last day. The length and the priority are reversed in a
 // way that fits 64 bits, whatever Ints the item has.
 fn rank(item: Item) -> (u64, Int, Int) {
   proved require item.first <= item.last
@@ -29,23 +29,25 @@ fn queues_by_row(items: [Item], grid: Grid) -> List<List<Int>> {
 
   claim result.size == row_count(grid)
   claim every queue in result { is_queue(queue, items, pins_first: false) }
-  claim every row, queue in result {
+  claim every row_number, queue in result {
     every index, item in items {
-      if reaches(item, grid, row) { queue.has(index) }
+      if reaches(item, grid, row_number) { queue.has(index) }
     }
   }
 
   order = ranked(items)
   var queues = List.filled(grid.cell_count.ceil_div(grid.cells_per_row), List<Int>())
-  for at, index in order {
-    invariant every row, queue in queues {
-      queue == order[..at].filter(each => reaches(items[each], grid, row))
+  for turn, index in order {
+    invariant every row_number, queue in queues {
+      queue == order[..turn].filter(each => reaches(items[each], grid, row_number))
     }
 
     first = max(items[index].first, 0)
     last = min(items[index].last, grid.cell_count - 1)
     if first > last { continue }
-    for row in first / grid.cells_per_row..last / grid.cells_per_row + 1 { queues[row].push(index) }
+    for row_number in first / grid.cells_per_row..last / grid.cells_per_row + 1 {
+      queues[row_number].push(index)
+    }
   }
 
   queues

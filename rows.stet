@@ -3,22 +3,30 @@
 part of weekbars
 
 // Lays a row out in the usual order, and again with its pins first if that hides one of them.
-fn settle_row(items: [Item], queue: [Int], grid: Grid, hidden: HiddenDays, row: Int) -> Row {
-  proved require grid.is_valid() and 0 <= row < row_count(grid) and hidden.are_those_of(grid)
+fn settle_row(
+  items: [Item],
+  queue: [Int],
+  grid: Grid,
+  hidden_days: HiddenDays,
+  row_number: Int,
+) -> Row {
+  proved require grid.is_valid()
+    and 0 <= row_number < row_count(grid)
+    and hidden_days.are_those_of(grid)
   proved require is_queue(queue, items, pins_first: false)
   proved require every index, item in items {
-    if reaches(item, grid, row) { queue.has(index) }
+    if reaches(item, grid, row_number) { queue.has(index) }
   }
 
-  claim result.is_settled(items, grid, row)
+  claim result.is_settled(items, grid, row_number)
 
-  cells = row_cells(grid, hidden, row)
+  cells = row_cells(grid, hidden_days, row_number)
   pieces = cut(items, queue, cells)
   usual = lay_out_row(items, pieces, cells, grid.lanes)
   if usual.cells.all(cell => cell.hidden_pins == 0) { return usual }
 
   reordered = pieces.with_pins_first()
-  fresh_cells = row_cells(grid, hidden, row)
+  fresh_cells = row_cells(grid, hidden_days, row_number)
   proof reordered_pieces_match(reordered, pieces, items, fresh_cells)
   proof hidden_pin_is_a_leader(usual, reordered, items, fresh_cells, grid.lanes)
   redone = lay_out_row(items, reordered, fresh_cells, grid.lanes)

@@ -26,14 +26,14 @@ pub spec fn Problem.is_true_of(self, items: [Item], grid: Grid) -> Bool {
 }
 
 // Whether the cell with this number has a place in that row, where it's either shown or blank.
-pub spec fn Grid.places(self, row: Int, number: Int) -> Bool {
-  place = number - row * @cells_per_row
+pub spec fn Grid.places(self, row_number: Int, number: Int) -> Bool {
+  place = number - row_number * @cells_per_row
   0 <= place < @cells_per_row and number < @cell_count and not @hidden_columns.has(place)
 }
 
 // Whether the cell with this number is in that row, and isn't a hidden day.
-pub spec fn Grid.shows(self, row: Int, number: Int) -> Bool {
-  @places(row, number) and not @hidden_cells.has(number)
+pub spec fn Grid.shows(self, row_number: Int, number: Int) -> Bool {
+  @places(row_number, number) and not @hidden_cells.has(number)
 }
 
 // How many columns are shown before this place in a row.
@@ -42,8 +42,8 @@ pub spec fn Grid.column_of(self, place: Int) -> Int {
 }
 
 // Whether the cell with this number has a place in that row, and is drawn in this column.
-pub spec fn Grid.puts(self, row: Int, number: Int, column: Int) -> Bool {
-  @places(row, number) and column == @column_of(number - row * @cells_per_row)
+pub spec fn Grid.puts(self, row_number: Int, number: Int, column: Int) -> Bool {
+  @places(row_number, number) and column == @column_of(number - row_number * @cells_per_row)
 }
 
 // Whether each cell has a higher number and a later column than those before it, and all of them
@@ -57,12 +57,12 @@ pub spec fn are_in_order(cells: [Cell]) -> Bool {
 }
 
 // Whether these are all the cells that the grid shows in that row, and no others, in their columns.
-pub spec fn are_cells_of(cells: [Cell], grid: Grid, row: Int) -> Bool {
+pub spec fn are_cells_of(cells: [Cell], grid: Grid, row_number: Int) -> Bool {
   are_in_order(cells)
-    and (every cell in cells { grid.shows(row, cell.number) })
-    and (every cell in cells { grid.puts(row, cell.number, cell.column) })
+    and (every cell in cells { grid.shows(row_number, cell.number) })
+    and (every cell in cells { grid.puts(row_number, cell.number, cell.column) })
     and every number in 0..grid.cell_count {
-      if grid.shows(row, number) {
+      if grid.shows(row_number, number) {
         any cell in cells { cell.number == number }
       }
     }
@@ -70,8 +70,8 @@ pub spec fn are_cells_of(cells: [Cell], grid: Grid, row: Int) -> Bool {
 
 // Whether two lists of cells differ only in what they hide.
 pub spec fn are_same_cells(a: [Cell], b: [Cell]) -> Bool {
-  a.size == b.size and every at in 0..a.size {
-    a[at].number == b[at].number and a[at].column == b[at].column
+  a.size == b.size and every position in 0..a.size {
+    a[position].number == b[position].number and a[position].column == b[position].column
   }
 }
 
@@ -115,9 +115,9 @@ pub spec fn upper_bars_are_whole(row: Row, items: [Item], lane_count: Int) -> Bo
 
 // Whether the bar only stops between two neighboring cells of its item if one of them hides it.
 pub spec fn only_stops_for_counts(bar: Segment, item: Item, cells: [Cell]) -> Bool {
-  every at in 1..cells.size {
-    left = cells[at - 1]
-    right = cells[at]
+  every position in 1..cells.size {
+    left = cells[position - 1]
+    right = cells[position]
     if item.covers(left.number)
         and item.covers(right.number)
         and bar.is_over(left) != bar.is_over(right) {
@@ -336,13 +336,14 @@ pub spec fn Row.keeps_the_rules(self, items: [Item], lane_count: Int) -> Bool {
 }
 
 // Rule 7, for where a bar may end: on cells of its item, which are shown unless bars run on.
-pub spec fn ends_are_allowed(row: Row, items: [Item], grid: Grid, at: Int) -> Bool {
+pub spec fn ends_are_allowed(row: Row, items: [Item], grid: Grid, row_number: Int) -> Bool {
   every bar in row.segments {
     0 <= bar.item < items.size
       and items[bar.item].first <= bar.first <= bar.last <= items[bar.item].last
-      and grid.puts(at, bar.first, bar.column)
-      and grid.puts(at, bar.last, bar.column + bar.width - 1)
-      and (grid.run_over_blanks or (grid.shows(at, bar.first) and grid.shows(at, bar.last)))
+      and grid.puts(row_number, bar.first, bar.column)
+      and grid.puts(row_number, bar.last, bar.column + bar.width - 1)
+      and (grid.run_over_blanks
+        or (grid.shows(row_number, bar.first) and grid.shows(row_number, bar.last)))
   }
 }
 
@@ -362,10 +363,10 @@ pub spec fn is_taken(number: Int, lane: Int, bars: [Segment], n: Int) -> Bool {
 
 // Rule 7, for how far a bar runs on. It has each blank of its item that it could reach, unless an
 // earlier bar in its lane does.
-pub spec fn bars_run_on(row: Row, items: [Item], grid: Grid, at: Int) -> Bool {
+pub spec fn bars_run_on(row: Row, items: [Item], grid: Grid, row_number: Int) -> Bool {
   every i, bar in row.segments {
     0 <= bar.item < items.size and every number in 0..grid.cell_count {
-      if grid.places(at, number)
+      if grid.places(row_number, number)
           and items[bar.item].covers(number)
           and bar.could_reach(number, row.cells) {
         bar.includes(number) or is_taken(number, bar.lane, row.segments, i)
@@ -374,23 +375,29 @@ pub spec fn bars_run_on(row: Row, items: [Item], grid: Grid, at: Int) -> Bool {
   }
 }
 
-// Rule 7, for the grid's row number `at`.
-pub spec fn Row.has_right_ends(self, items: [Item], grid: Grid, at: Int) -> Bool {
-  ends_are_allowed(self, items, grid, at)
-    and if grid.run_over_blanks { bars_run_on(self, items, grid, at) }
+// Rule 7, for the grid's row with this number.
+pub spec fn Row.has_right_ends(self, items: [Item], grid: Grid, row_number: Int) -> Bool {
+  ends_are_allowed(self, items, grid, row_number)
+    and if grid.run_over_blanks { bars_run_on(self, items, grid, row_number) }
 }
 
 // The rules leave nothing to the code's choice. If one is loosened so that they do, this fails.
-pub proof fn only_one_row_keeps_the_rules(a: Row, b: Row, items: [Item], grid: Grid, at: Int) {
+pub proof fn only_one_row_keeps_the_rules(
+  a: Row,
+  b: Row,
+  items: [Item],
+  grid: Grid,
+  row_number: Int,
+) {
   require grid.is_valid()
-  require are_cells_of(a.cells, grid, at) and a.keeps_the_rules(items, grid.lanes)
-  require are_cells_of(b.cells, grid, at) and b.keeps_the_rules(items, grid.lanes)
-  require a.has_right_ends(items, grid, at) and b.has_right_ends(items, grid, at)
+  require are_cells_of(a.cells, grid, row_number) and a.keeps_the_rules(items, grid.lanes)
+  require are_cells_of(b.cells, grid, row_number) and b.keeps_the_rules(items, grid.lanes)
+  require a.has_right_ends(items, grid, row_number) and b.has_right_ends(items, grid, row_number)
 
   claim a == b
 
-  only_ends_can_differ(a, b, items, grid, at)
-  ends_agree(a, b, items, grid, at, a.segments.size)
+  only_ends_can_differ(a, b, items, grid, row_number)
+  ends_agree(a, b, items, grid, row_number, a.segments.size)
 }
 
 // Whether these are the same items, with none of them pinned.
@@ -406,27 +413,29 @@ pub proof fn pins_only_change_rows_that_need_them(
   items: [Item],
   unpinned: [Item],
   grid: Grid,
-  at: Int,
+  row_number: Int,
 ) {
   require grid.is_valid() and are_without_pins(unpinned, items)
-  require are_cells_of(row.cells, grid, at) and row.keeps_the_rules(items, grid.lanes)
-  require are_cells_of(plain.cells, grid, at) and plain.keeps_the_rules(unpinned, grid.lanes)
-  require row.has_right_ends(items, grid, at) and plain.has_right_ends(unpinned, grid, at)
+  require are_cells_of(row.cells, grid, row_number) and row.keeps_the_rules(items, grid.lanes)
+  require are_cells_of(plain.cells, grid, row_number)
+    and plain.keeps_the_rules(unpinned, grid.lanes)
+  require row.has_right_ends(items, grid, row_number)
+    and plain.has_right_ends(unpinned, grid, row_number)
 
   claim row.pins_first == plain.hides_a_pin(items)
   claim if not plain.hides_a_pin(items) { row == plain }
 
   // Where a bar may end doesn't depend on pins.
-  pins_move_no_ends(plain, unpinned, items, grid, at)
+  pins_move_no_ends(plain, unpinned, items, grid, row_number)
 
   // A row that hides no pin keeps the rules for both lists of items, so it's the other row.
   if not row.pins_first {
     pins_in_view_change_nothing(row, items, unpinned, grid.lanes)
-    only_one_row_keeps_the_rules(row, plain, unpinned, grid, at)
+    only_one_row_keeps_the_rules(row, plain, unpinned, grid, row_number)
   } else if not plain.hides_a_pin(items) {
     // The same goes the other way round.
     pins_in_view_change_nothing(plain, unpinned, items, grid.lanes)
-    only_one_row_keeps_the_rules(row, plain, items, grid, at)
+    only_one_row_keeps_the_rules(row, plain, items, grid, row_number)
   }
 }
 
@@ -441,19 +450,26 @@ pub spec fn Segment.is_no_shorter_than(self, short: Segment) -> Bool {
 }
 
 // Rule 7, as a caller would check it: by laying the row out again, for a grid that doesn't ask.
-pub proof fn running_on_only_lengthens(row: Row, plain: Row, items: [Item], grid: Grid, at: Int) {
+pub proof fn running_on_only_lengthens(
+  row: Row,
+  plain: Row,
+  items: [Item],
+  grid: Grid,
+  row_number: Int,
+) {
   spec usual = Grid { ..grid, run_over_blanks: false }
 
   require grid.is_valid()
-  require are_cells_of(row.cells, grid, at) and row.keeps_the_rules(items, grid.lanes)
-  require are_cells_of(plain.cells, usual, at) and plain.keeps_the_rules(items, grid.lanes)
-  require row.has_right_ends(items, grid, at) and plain.has_right_ends(items, usual, at)
+  require are_cells_of(row.cells, grid, row_number) and row.keeps_the_rules(items, grid.lanes)
+  require are_cells_of(plain.cells, usual, row_number) and plain.keeps_the_rules(items, grid.lanes)
+  require row.has_right_ends(items, grid, row_number)
+    and plain.has_right_ends(items, usual, row_number)
 
   claim row.cells == plain.cells and row.pins_first == plain.pins_first
   claim row.segments.size == plain.segments.size
   claim every i, bar in row.segments { bar.is_no_shorter_than(plain.segments[i]) }
 
-  only_ends_can_differ(row, plain, items, grid, at)
-  numbers_are_right(row, items, grid, at)
-  ends_are_shown(plain, items, usual, at)
+  only_ends_can_differ(row, plain, items, grid, row_number)
+  numbers_are_right(row, items, grid, row_number)
+  ends_are_shown(plain, items, usual, row_number)
 }

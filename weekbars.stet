@@ -9,6 +9,11 @@ must not panic
 
 import ./lanes { Span }
 
+// The steps come in this order, and rules.stet has the terms of lay_out's claims. In all of them:
+// - An `index` picks an item, and a `turn` picks one from a queue.
+// - A `number` picks a cell of the grid, and a `row_number` picks a row.
+// - A `place` is a day's place in its row, and a `column` is the same once hidden columns close up.
+// - A `position` picks one of a list of a row's cells, and a `piece` one of its pieces.
 part cells, queues, pieces, rows, bars, blanks, rules
 part proofs/cells, proofs/queues, proofs/pieces, proofs/rows, proofs/bars, proofs/blanks
 part proofs/columns, proofs/counting, proofs/pins, proofs/matching, proofs/ends, proofs/unique
@@ -120,7 +125,7 @@ pub fn lay_out(items: [Item], grid: Grid) -> Layout fails Problem {
   }
 
   claim if succeeds {
-    every at, row in result.rows { are_cells_of(row.cells, grid, at) }
+    every row_number, row in result.rows { are_cells_of(row.cells, grid, row_number) }
   }
 
   claim if succeeds {
@@ -128,7 +133,7 @@ pub fn lay_out(items: [Item], grid: Grid) -> Layout fails Problem {
   }
 
   claim if succeeds {
-    every at, row in result.rows { row.has_right_ends(items, grid, at) }
+    every row_number, row in result.rows { row.has_right_ends(items, grid, row_number) }
   }
 
   // column_count is how many columns aren't hidden, and nothing is drawn outside them.
@@ -142,19 +147,23 @@ pub fn lay_out(items: [Item], grid: Grid) -> Layout fails Problem {
     fail :ends_before_start(index)
   }
 
-  hidden = HiddenDays { columns: Set.of(grid.hidden_columns), cells: Set.of(grid.hidden_cells) }
-  var rows = List<Row>()
-  for at, queue in queues_by_row(items, grid) {
-    invariant rows.size == at and every i, done in rows { done.is_finished(items, grid, i) }
+  hidden_days = HiddenDays {
+    columns: Set.of(grid.hidden_columns),
+    cells: Set.of(grid.hidden_cells),
+  }
 
-    var row = settle_row(items, queue, grid, hidden, at)
-    proof settled_row_is_finished(row, items, grid, at)
-    if grid.run_over_blanks { row.run_over_blanks(items, grid, hidden, at) }
+  var rows = List<Row>()
+  for row_number, queue in queues_by_row(items, grid) {
+    invariant rows.size == row_number and every i, done in rows { done.is_finished(items, grid, i) }
+
+    var row = settle_row(items, queue, grid, hidden_days, row_number)
+    proof settled_row_is_finished(row, items, grid, row_number)
+    if grid.run_over_blanks { row.run_over_blanks(items, grid, hidden_days, row_number) }
     rows.push(row)
   }
 
   proof rows_fit(rows, items, grid)
-  Layout { column_count: column_count(grid, hidden), rows }
+  Layout { column_count: column_count(grid, hidden_days), rows }
 }
 
 fn check_grid(grid: Grid) fails Problem {

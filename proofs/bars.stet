@@ -6,45 +6,45 @@ spec fn Plan.fits(self, pieces: Pieces, width: Int) -> Bool {
   pieces.fit(width) and @assigned.size == pieces.spans.size and @crowded.size == width
 }
 
-spec fn hides(pieces: Pieces, plan: Plan, at: Int, place: Int) -> Bool {
-  lanes.waits_at(pieces.spans, plan.assigned, at, place)
-    and at < pieces.owners.size
-    and place < plan.crowded.size
-    and plan.crowded[place]
+spec fn is_hidden_at(pieces: Pieces, plan: Plan, piece: Int, position: Int) -> Bool {
+  lanes.waits_at(pieces.spans, plan.assigned, piece, position)
+    and piece < pieces.owners.size
+    and position < plan.crowded.size
+    and plan.crowded[position]
 }
 
-// Whether piece number at is drawn at this place.
-spec fn shows(pieces: Pieces, plan: Plan, at: Int, place: Int) -> Bool {
-  0 <= at < pieces.spans.size
-    and pieces.spans[at].holds(place)
-    and not hides(pieces, plan, at, place)
+// Whether the piece is drawn at this position, which it is unless a count hides it there.
+spec fn is_drawn_at(pieces: Pieces, plan: Plan, piece: Int, position: Int) -> Bool {
+  0 <= piece < pieces.spans.size
+    and pieces.spans[piece].holds(position)
+    and not is_hidden_at(pieces, plan, piece, position)
 }
 
-// The owners of those of the first n pieces that are hidden at this place.
-spec fn hidden_at(pieces: Pieces, plan: Plan, place: Int, n: Int) -> [Int] {
-  claim every at in 0..n {
-    if hides(pieces, plan, at, place) { result.has(pieces.owners[at]) }
+// The owners of those of the first n pieces that are hidden at this position.
+spec fn owners_hidden_at(pieces: Pieces, plan: Plan, position: Int, n: Int) -> [Int] {
+  claim every piece in 0..n {
+    if is_hidden_at(pieces, plan, piece, position) { result.has(pieces.owners[piece]) }
   }
 
   claim every index in result {
-    any at in 0..n {
-      hides(pieces, plan, at, place) and pieces.owners[at] == index
+    any piece in 0..n {
+      is_hidden_at(pieces, plan, piece, position) and pieces.owners[piece] == index
     }
   }
 
   if n <= 0 { return [] }
-  before = hidden_at(pieces, plan, place, n - 1)
-  if hides(pieces, plan, n - 1, place) { before + [pieces.owners[n - 1]] } else { before }
+  before = owners_hidden_at(pieces, plan, position, n - 1)
+  if is_hidden_at(pieces, plan, n - 1, position) { before + [pieces.owners[n - 1]] } else { before }
 }
 
-// How many of the first n pieces are pinned, and hidden at this place.
-spec fn pins_hidden_at(pieces: Pieces, plan: Plan, place: Int, n: Int) -> Int {
+// How many of the first n pieces are pinned, and hidden at this position.
+spec fn pins_hidden_at(pieces: Pieces, plan: Plan, position: Int, n: Int) -> Int {
   claim 0 <= result <= max(n, 0)
 
   if n <= 0 { return 0 }
   is_hidden_pin =
-    hides(pieces, plan, n - 1, place) and n <= pieces.pinned.size and pieces.pinned[n - 1]
-  pins_hidden_at(pieces, plan, place, n - 1) + Int(is_hidden_pin)
+    is_hidden_at(pieces, plan, n - 1, position) and n <= pieces.pinned.size and pieces.pinned[n - 1]
+  pins_hidden_at(pieces, plan, position, n - 1) + Int(is_hidden_pin)
 }
 
 // Whether the bar begins and ends on cells of this list. The steps know cells and not the grid, and
@@ -56,46 +56,47 @@ spec fn Segment.ends_on(self, cells: [Cell]) -> Bool {
 }
 
 // Whether the bar is over just the cells at the span's positions, and is marked to suit its item.
-spec fn Segment.spans(self, span: Span, items: [Item], cells: [Cell]) -> Bool {
+spec fn Segment.is_drawn_over(self, span: Span, items: [Item], cells: [Cell]) -> Bool {
   span.end <= cells.size
     and @ends_on(cells)
     and @is_marked_right(items)
-    and every place, cell in cells { @is_over(cell) == span.holds(place) }
+    and every position, cell in cells { @is_over(cell) == span.holds(position) }
 }
 
-// Whether the bar is one of those for piece number at.
+// Whether the bar is one of those for this piece.
 spec fn draws(
   bar: Segment,
-  at: Int,
+  piece: Int,
   items: [Item],
   pieces: Pieces,
   plan: Plan,
   cells: [Cell],
 ) -> Bool {
-  0 <= at < plan.assigned.size
-    and at < pieces.owners.size
-    and bar.item == pieces.owners[at]
-    and bar.lane == (plan.assigned[at] else plan.last_lane)
+  0 <= piece < plan.assigned.size
+    and piece < pieces.owners.size
+    and bar.item == pieces.owners[piece]
+    and bar.lane == (plan.assigned[piece] else plan.last_lane)
     and bar.ends_on(cells)
     and bar.is_marked_right(items)
     and follows_item(bar, items[bar.item], cells)
-    and is_over_a_run(bar, at, pieces, plan, cells)
+    and is_over_a_run(bar, piece, pieces, plan, cells)
 }
 
-// Whether the bar is only over places that show the piece, and doesn't stop between two of them.
-// A piece that has a lane is drawn whole.
-spec fn is_over_a_run(bar: Segment, at: Int, pieces: Pieces, plan: Plan, cells: [Cell]) -> Bool {
-  0 <= at < plan.assigned.size
-    and (every place, cell in cells {
-      if plan.assigned[at] is none {
-        if bar.is_over(cell) { shows(pieces, plan, at, place) }
+// Whether the bar is only over positions where the piece is drawn, and doesn't stop between two of
+// them. A piece that has a lane is drawn whole.
+spec fn is_over_a_run(bar: Segment, piece: Int, pieces: Pieces, plan: Plan, cells: [Cell]) -> Bool {
+  0 <= piece < plan.assigned.size
+    and (every position, cell in cells {
+      if plan.assigned[piece] is none {
+        if bar.is_over(cell) { is_drawn_at(pieces, plan, piece, position) }
       } else {
-        bar.is_over(cell) == shows(pieces, plan, at, place)
+        bar.is_over(cell) == is_drawn_at(pieces, plan, piece, position)
       }
     })
-    and every place in 1..cells.size {
-      if shows(pieces, plan, at, place - 1) and shows(pieces, plan, at, place) {
-        bar.is_over(cells[place - 1]) == bar.is_over(cells[place])
+    and every position in 1..cells.size {
+      if is_drawn_at(pieces, plan, piece, position - 1)
+          and is_drawn_at(pieces, plan, piece, position) {
+        bar.is_over(cells[position - 1]) == bar.is_over(cells[position])
       }
     }
 }
@@ -116,7 +117,7 @@ spec fn are_in_turn(bars: [Segment], items: [Item], pins_first: Bool, last_lane:
   }
 }
 
-// Whether there are bars, in order, wherever the first n pieces show, and no others.
+// Whether there are bars, in order, wherever the first n pieces are drawn, and no others.
 spec fn are_drawn(
   bars: [Segment],
   items: [Item],
@@ -127,12 +128,12 @@ spec fn are_drawn(
 ) -> Bool {
   n <= pieces.owners.size
     and (every bar in bars {
-      any at in 0..n { draws(bar, at, items, pieces, plan, cells) }
+      any piece in 0..n { draws(bar, piece, items, pieces, plan, cells) }
     })
-    and (every at in 0..n {
-      every place, cell in cells {
-        if shows(pieces, plan, at, place) {
-          any bar in bars { bar.item == pieces.owners[at] and bar.is_over(cell) }
+    and (every piece in 0..n {
+      every position, cell in cells {
+        if is_drawn_at(pieces, plan, piece, position) {
+          any bar in bars { bar.item == pieces.owners[piece] and bar.is_over(cell) }
         }
       }
     })
@@ -154,6 +155,6 @@ spec fn adds_bars(
     and every i in before.size..after.size {
       after[i].item == index
         and after[i].lane == lane
-        and after[i].spans(parts[i - before.size], items, cells)
+        and after[i].is_drawn_over(parts[i - before.size], items, cells)
     }
 }

@@ -158,13 +158,19 @@ proof fn one_more_has_run_on(
   claim have_run_on(longer + [long], bars, items, cells, placed)
 }
 
-proof fn settled_row_is_ready(row: Row, items: [Item], grid: Grid, at: Int, placed: [Cell]) {
-  require row.is_settled(items, grid, at) and are_places_of(placed, grid, at)
+proof fn settled_row_is_ready(
+  row: Row,
+  items: [Item],
+  grid: Grid,
+  row_number: Int,
+  placed: [Cell],
+) {
+  require row.is_settled(items, grid, row_number) and are_places_of(placed, grid, row_number)
 
   claim are_ready(row.segments, items, row.cells)
   claim every bar in row.segments { bar.ends_on(placed) }
 
-  numbers_are_right(row, items, grid, at)
+  numbers_are_right(row, items, grid, row_number)
 }
 
 spec fn is_run_on_from(row: Row, short: Row, items: [Item], placed: [Cell]) -> Bool {
@@ -180,13 +186,13 @@ proof fn longer_ends_are_right(
   short: Row,
   items: [Item],
   grid: Grid,
-  at: Int,
+  row_number: Int,
   placed: [Cell],
 ) {
-  require grid.run_over_blanks and are_places_of(placed, grid, at)
+  require grid.run_over_blanks and are_places_of(placed, grid, row_number)
   require is_run_on_from(row, short, items, placed)
 
-  claim row.has_right_ends(items, grid, at) and marks_are_right(row, items)
+  claim row.has_right_ends(items, grid, row_number) and marks_are_right(row, items)
 }
 
 proof fn longer_row_is_finished(
@@ -194,16 +200,16 @@ proof fn longer_row_is_finished(
   short: Row,
   items: [Item],
   grid: Grid,
-  at: Int,
+  row_number: Int,
   placed: [Cell],
 ) {
-  require grid.run_over_blanks and are_places_of(placed, grid, at)
-  require short.is_settled(items, grid, at) and is_run_on_from(row, short, items, placed)
+  require grid.run_over_blanks and are_places_of(placed, grid, row_number)
+  require short.is_settled(items, grid, row_number) and is_run_on_from(row, short, items, placed)
 
-  claim row.is_finished(items, grid, at)
+  claim row.is_finished(items, grid, row_number)
 
-  longer_ends_are_right(row, short, items, grid, at, placed)
-  numbers_are_right(short, items, grid, at)
-  numbers_are_right(row, items, grid, at)
+  longer_ends_are_right(row, short, items, grid, row_number, placed)
+  numbers_are_right(short, items, grid, row_number)
+  numbers_are_right(row, items, grid, row_number)
   matching_row_keeps_the_rules(row, short, items, grid.lanes)
 }

@@ -16,10 +16,10 @@ spec fn has_number(cells: [Cell], number: Int) -> Bool {
 }
 
 // Whether these are all the cells that have a place in that row, in their columns.
-spec fn are_places_of(placed: [Cell], grid: Grid, at: Int) -> Bool {
+spec fn are_places_of(placed: [Cell], grid: Grid, row_number: Int) -> Bool {
   are_in_order(placed)
-    and (every cell in placed { grid.puts(at, cell.number, cell.column) })
+    and (every cell in placed { grid.puts(row_number, cell.number, cell.column) })
     and every number in 0..grid.cell_count {
-      if grid.places(at, number) { has_number(placed, number) }
+      if grid.places(row_number, number) { has_number(placed, number) }
     }
 }

@@ -16,18 +16,19 @@ proof fn each_member_hides_a_column(members: [Int], grid: Grid, n: Int) {
   }
 }
 
-proof fn row_fits(row: Row, items: [Item], grid: Grid, at: Int) {
-  require are_cells_of(row.cells, grid, at) and ends_are_allowed(row, items, grid, at)
+proof fn row_fits(row: Row, items: [Item], grid: Grid, row_number: Int) {
+  require are_cells_of(row.cells, grid, row_number)
+    and ends_are_allowed(row, items, grid, row_number)
 
   claim row.fits_in(grid.column_of(grid.cells_per_row))
 }
 
 proof fn rows_fit(rows: [Row], items: [Item], grid: Grid) {
-  require every at, row in rows {
-    are_cells_of(row.cells, grid, at) and ends_are_allowed(row, items, grid, at)
+  require every row_number, row in rows {
+    are_cells_of(row.cells, grid, row_number) and ends_are_allowed(row, items, grid, row_number)
   }
 
-  claim every at, row in rows { row.fits_in(grid.column_of(grid.cells_per_row)) } by {
-    row_fits(row, items, grid, at)
+  claim every row_number, row in rows { row.fits_in(grid.column_of(grid.cells_per_row)) } by {
+    row_fits(row, items, grid, row_number)
   }
 }

@@ -7,16 +7,16 @@ proof fn hidden_at_most_once(
   pieces: Pieces,
   plan: Plan,
   items: [Item],
-  place: Int,
+  position: Int,
   n: Int,
   index: Int,
 ) {
   require is_queue(pieces.owners, items, pieces.have_leaders())
 
-  claim hidden_at(pieces, plan, place, n).count_of(index) <= 1
+  claim owners_hidden_at(pieces, plan, position, n).count_of(index) <= 1
 
   if n > 0 {
-    hidden_at_most_once(pieces, plan, items, place, n - 1, index)
+    hidden_at_most_once(pieces, plan, items, position, n - 1, index)
   }
 }
 
@@ -38,20 +38,20 @@ proof fn item_appears_once(
   items: [Item],
   pieces: Pieces,
   plan: Plan,
-  place: Int,
+  position: Int,
   index: Int,
 ) {
   require is_made_from(row, items, pieces, plan)
-  require 0 <= place < row.cells.size and 0 <= index < items.size
+  require 0 <= position < row.cells.size and 0 <= index < items.size
 
-  spec cell = row.cells[place]
+  spec cell = row.cells[position]
 
   claim row.segments.count(bar => bar.item == index and bar.is_over(cell))
       + cell.hidden.count_of(index)
     == Int(items[index].covers(cell.number))
 
   drawn_at_most_once(row.segments, cell, index)
-  hidden_at_most_once(pieces, plan, items, place, plan.assigned.size, index)
+  hidden_at_most_once(pieces, plan, items, position, plan.assigned.size, index)
   prove Int(any bar in row.segments { bar.item == index and bar.is_over(cell) })
       + Int(cell.hidden.has(index))
     == Int(items[index].covers(cell.number))
@@ -93,11 +93,11 @@ proof fn cells_add_up(row: Row, items: [Item], lane_count: Int) {
   }
 }
 
-proof fn pins_add_up(pieces: Pieces, plan: Plan, items: [Item], place: Int, n: Int) {
+proof fn pins_add_up(pieces: Pieces, plan: Plan, items: [Item], position: Int, n: Int) {
   require pieces.match_pins(items)
 
-  claim pins_hidden_at(pieces, plan, place, n)
-    == hidden_at(pieces, plan, place, n).count(index => is_pinned(index, items))
+  claim pins_hidden_at(pieces, plan, position, n)
+    == owners_hidden_at(pieces, plan, position, n).count(index => is_pinned(index, items))
 
-  if n > 0 { pins_add_up(pieces, plan, items, place, n - 1) }
+  if n > 0 { pins_add_up(pieces, plan, items, position, n - 1) }
 }

@@ -14,8 +14,9 @@ spec fn numbers_suit_columns(bars: [Segment], cells: [Cell]) -> Bool {
   }
 }
 
-proof fn numbers_are_right(row: Row, items: [Item], grid: Grid, at: Int) {
-  require are_cells_of(row.cells, grid, at) and ends_are_allowed(row, items, grid, at)
+proof fn numbers_are_right(row: Row, items: [Item], grid: Grid, row_number: Int) {
+  require are_cells_of(row.cells, grid, row_number)
+    and ends_are_allowed(row, items, grid, row_number)
   require bars_are_apart(row, grid.lanes)
 
   claim numbers_suit_columns(row.segments, row.cells)
@@ -26,14 +27,22 @@ proof fn numbers_are_right(row: Row, items: [Item], grid: Grid, at: Int) {
 }
 
 // Bar i of row b has each end of bar i of row a. If that's blank, no earlier bar can have taken it.
-proof fn has_its_end(a: Row, b: Row, items: [Item], grid: Grid, at: Int, i: Int, number: Int) {
-  require a.matches(b) and are_cells_of(a.cells, grid, at) and 0 <= i < a.segments.size
+proof fn has_its_end(
+  a: Row,
+  b: Row,
+  items: [Item],
+  grid: Grid,
+  row_number: Int,
+  i: Int,
+  number: Int,
+) {
+  require a.matches(b) and are_cells_of(a.cells, grid, row_number) and 0 <= i < a.segments.size
   require numbers_suit_columns(a.segments, a.cells) and numbers_suit_columns(b.segments, b.cells)
-  require ends_are_allowed(a, items, grid, at) and b.has_right_ends(items, grid, at)
+  require ends_are_allowed(a, items, grid, row_number) and b.has_right_ends(items, grid, row_number)
   require any cell in a.cells { a.segments[i].is_over(cell) }
   require every j in 0..i { a.segments[j] == b.segments[j] }
   require number == a.segments[i].first or number == a.segments[i].last
-  require at >= 0
+  require row_number >= 0
 
   claim b.segments[i].includes(number)
 
@@ -42,25 +51,25 @@ proof fn has_its_end(a: Row, b: Row, items: [Item], grid: Grid, at: Int, i: Int,
   }
 }
 
-proof fn ends_agree(a: Row, b: Row, items: [Item], grid: Grid, at: Int, n: Int) {
+proof fn ends_agree(a: Row, b: Row, items: [Item], grid: Grid, row_number: Int, n: Int) {
   require a.matches(b) and b.matches(a) and 0 <= n <= a.segments.size
-  require a.is_finished(items, grid, at) and b.is_finished(items, grid, at)
+  require a.is_finished(items, grid, row_number) and b.is_finished(items, grid, row_number)
 
   claim every i in 0..n { a.segments[i] == b.segments[i] }
 
   if n == 0 { return }
-  ends_agree(a, b, items, grid, at, n - 1)
-  numbers_are_right(a, items, grid, at)
-  numbers_are_right(b, items, grid, at)
+  ends_agree(a, b, items, grid, row_number, n - 1)
+  numbers_are_right(a, items, grid, row_number)
+  numbers_are_right(b, items, grid, row_number)
   spec i = n - 1
-  has_its_end(a, b, items, grid, at, i, a.segments[i].first)
-  has_its_end(a, b, items, grid, at, i, a.segments[i].last)
-  has_its_end(b, a, items, grid, at, i, b.segments[i].first)
-  has_its_end(b, a, items, grid, at, i, b.segments[i].last)
+  has_its_end(a, b, items, grid, row_number, i, a.segments[i].first)
+  has_its_end(a, b, items, grid, row_number, i, a.segments[i].last)
+  has_its_end(b, a, items, grid, row_number, i, b.segments[i].first)
+  has_its_end(b, a, items, grid, row_number, i, b.segments[i].last)
 }
 
-proof fn ends_are_shown(row: Row, items: [Item], grid: Grid, at: Int) {
-  require not grid.run_over_blanks and row.is_finished(items, grid, at)
+proof fn ends_are_shown(row: Row, items: [Item], grid: Grid, row_number: Int) {
+  require not grid.run_over_blanks and row.is_finished(items, grid, row_number)
 
   claim every bar in row.segments { bar.ends_on(row.cells) }
 }

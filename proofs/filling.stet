@@ -19,12 +19,12 @@ spec fn is_filling(spans: [Span], lanes: [Int?], latest_lane: [Int], lane: Int) 
     and (every latest in latest_lane { latest <= lane })
     and (every i in 0..spans.size {
       if lanes[i] == lane {
-        every at in spans[i].start..spans[i].end { latest_lane[at] == lane }
+        every position in spans[i].start..spans[i].end { latest_lane[position] == lane }
       }
     })
-    and every at in 0..latest_lane.size {
-      if latest_lane[at] == lane {
-        any i in 0..spans.size { lanes[i] == lane and spans[i].holds(at) }
+    and every position in 0..latest_lane.size {
+      if latest_lane[position] == lane {
+        any i in 0..spans.size { lanes[i] == lane and spans[i].holds(position) }
       }
     }
 }
@@ -109,5 +109,5 @@ proof fn room_is_found(
   claim (any i in 0..spans.size { lanes[i] == lane and spans[i].meets(span) })
     == (latest_lane[span.start] == lane
       or latest_lane[span.end - 1] == lane
-      or any at in obstacles { span.holds(at) })
+      or any position in obstacles { span.holds(position) })
 }

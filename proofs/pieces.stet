@@ -17,7 +17,7 @@ spec fn Pieces.fit(self, width: Int) -> Bool {
 
 spec fn Pieces.match_pins(self, items: [Item]) -> Bool {
   @pinned.size == @owners.size
-    and every at, owner in @owners { @pinned[at] == is_pinned(owner, items) }
+    and every piece, owner in @owners { @pinned[piece] == is_pinned(owner, items) }
 }
 
 // Whether each piece spans exactly the cells that its owner covers, and has its owner's pin.
@@ -26,8 +26,10 @@ spec fn Pieces.match_items(self, items: [Item], cells: [Cell]) -> Bool {
     and is_queue(@owners, items, @have_leaders())
     and @match_pins(items)
     and (@leaders == 0 or @lead_with_pins())
-    and every at, span in @spans {
-      every place, cell in cells { span.holds(place) == items[@owners[at]].covers(cell.number) }
+    and every piece, span in @spans {
+      every position, cell in cells {
+        span.holds(position) == items[@owners[piece]].covers(cell.number)
+      }
     }
 }
 
@@ -63,8 +65,8 @@ proof fn longer_items_do_not_fit_inside(pieces: Pieces, items: [Item], cells: [C
 
   claim lanes.only_leaders_lie_inside(pieces.spans, pieces.leaders)
 
-  prove every at, span in pieces.spans {
-    items[pieces.owners[at]].covers(cells[span.start].number)
-      and items[pieces.owners[at]].covers(cells[span.end - 1].number)
+  prove every piece, span in pieces.spans {
+    items[pieces.owners[piece]].covers(cells[span.start].number)
+      and items[pieces.owners[piece]].covers(cells[span.end - 1].number)
   }
 }

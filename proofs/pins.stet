@@ -43,8 +43,8 @@ proof fn pins_in_view_change_nothing(row: Row, a: [Item], b: [Item], lane_count:
   cells_add_up(row, b, lane_count)
 }
 
-proof fn pins_move_no_ends(row: Row, a: [Item], b: [Item], grid: Grid, at: Int) {
-  require differ_only_in_pins(a, b) and row.has_right_ends(a, grid, at)
+proof fn pins_move_no_ends(row: Row, a: [Item], b: [Item], grid: Grid, row_number: Int) {
+  require differ_only_in_pins(a, b) and row.has_right_ends(a, grid, row_number)
 
-  claim row.has_right_ends(b, grid, at)
+  claim row.has_right_ends(b, grid, row_number)
 }

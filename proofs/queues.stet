@@ -11,12 +11,12 @@ spec fn is_queue(queue: [Int], items: [Item], pins_first: Bool) -> Bool {
   }
 }
 
-spec fn reaches(item: Item, grid: Grid, row: Int) -> Bool {
+spec fn reaches(item: Item, grid: Grid, row_number: Int) -> Bool {
   first = max(item.first, 0)
   last = min(item.last, grid.cell_count - 1)
   grid.cells_per_row >= 1
     and first <= last
-    and first / grid.cells_per_row <= row <= last / grid.cells_per_row
+    and first / grid.cells_per_row <= row_number <= last / grid.cells_per_row
 }
 
 // Whether the indexes include every item that covers one of the cells.

@@ -20,7 +20,7 @@ spec fn are_contenders(contenders: [Int], spans: [Span], lanes: [Int?]) -> Bool 
 
 // Whether found is the first index, counting from `from`, at which this span occurs.
 spec fn is_next_twin(found: Int?, spans: [Span], span: Span, from: Int) -> Bool {
-  (if found is some(at) { 0 <= from <= at < spans.size and spans[at] == span })
+  (if found is some(index) { 0 <= from <= index < spans.size and spans[index] == span })
     and every i in 0..spans.size {
       if from <= i < (found else spans.size) { spans[i] != span }
     }

@@ -16,12 +16,12 @@ spec fn are_both_right(a: Row, b: Row, items: [Item], lane_count: Int) -> Bool {
     and b.follows_its_order(items, lane_count)
 }
 
-proof fn is_shown_or_hidden(row: Row, items: [Item], index: Int, place: Int) {
+proof fn is_shown_or_hidden(row: Row, items: [Item], index: Int, position: Int) {
   require each_item_appears_once(row, items)
-  require 0 <= index < items.size and 0 <= place < row.cells.size
-  require items[index].covers(row.cells[place].number)
+  require 0 <= index < items.size and 0 <= position < row.cells.size
+  require items[index].covers(row.cells[position].number)
 
-  spec cell = row.cells[place]
+  spec cell = row.cells[position]
 
   claim cell.hidden.has(index)
     or any bar in row.segments { bar.item == index and bar.is_over(cell) }
@@ -70,10 +70,10 @@ proof fn upper_lanes_agree(a: Row, b: Row, items: [Item], lane_count: Int, index
 
   shares_no_lane(a, items, lane_count, index, lane)
   is_kept_from_both(b, a, items, lane_count, index, lane)
-  prove every place, cell in b.cells {
+  prove every position, cell in b.cells {
     if items[index].covers(cell.number) { has_lane(b, index, lane) }
   } by {
-    is_shown_or_hidden(b, items, index, place)
+    is_shown_or_hidden(b, items, index, position)
   }
 }
 
@@ -107,21 +107,28 @@ proof fn all_upper_lanes_agree(a: Row, b: Row, items: [Item], lane_count: Int) {
 
 // If row b drew the item there, it would have no count, and so would draw the item's rival there
 // too.
-proof fn is_hidden_in_both(a: Row, b: Row, items: [Item], lane_count: Int, place: Int, index: Int) {
+proof fn is_hidden_in_both(
+  a: Row,
+  b: Row,
+  items: [Item],
+  lane_count: Int,
+  position: Int,
+  index: Int,
+) {
   require are_both_right(a, b, items, lane_count) and passes_on_upper_lanes(b, a, lane_count)
-  require 0 <= place < a.cells.size and a.cells[place].hidden.has(index)
+  require 0 <= position < a.cells.size and a.cells[position].hidden.has(index)
 
-  claim b.cells[place].hidden.has(index)
+  claim b.cells[position].hidden.has(index)
 
-  spec hidden = a.cells[place].hidden
-  spec cell = b.cells[place]
+  spec hidden = a.cells[position].hidden
+  spec cell = b.cells[position]
 
   prove every other in hidden {
     cell.hidden.has(other) or any bar in b.segments {
       bar.item == other and bar.is_over(cell) and bar.lane == lane_count - 1
     }
   } by {
-    is_shown_or_hidden(b, items, other, place)
+    is_shown_or_hidden(b, items, other, position)
   }
 
   prove hidden.size >= 2 and hidden[0] != hidden[1]
@@ -130,8 +137,8 @@ proof fn is_hidden_in_both(a: Row, b: Row, items: [Item], lane_count: Int, place
 
 // Whether each item that a cell hides in row a is hidden there in row b.
 spec fn passes_on_counts(a: Row, b: Row) -> Bool {
-  a.cells.size == b.cells.size and every place, cell in a.cells {
-    every index in cell.hidden { b.cells[place].hidden.has(index) }
+  a.cells.size == b.cells.size and every position, cell in a.cells {
+    every index in cell.hidden { b.cells[position].hidden.has(index) }
   }
 }
 
@@ -140,18 +147,18 @@ proof fn counts_agree(a: Row, b: Row, items: [Item], lane_count: Int) {
 
   claim passes_on_counts(a, b)
 
-  prove every place, cell in a.cells {
-    every index in cell.hidden { b.cells[place].hidden.has(index) }
+  prove every position, cell in a.cells {
+    every index in cell.hidden { b.cells[position].hidden.has(index) }
   } by {
-    is_hidden_in_both(a, b, items, lane_count, place, index)
+    is_hidden_in_both(a, b, items, lane_count, position, index)
   }
 }
 
 // A bar that's as long as it can be reaches as far as any bar of its item that it shares a cell
 // with.
-proof fn reaches_as_far(bar: Segment, other: Segment, item: Item, cells: [Cell], place: Int) {
-  require are_in_order(cells) and 0 <= place < cells.size
-  require bar.is_over(cells[place]) and other.is_over(cells[place])
+proof fn reaches_as_far(bar: Segment, other: Segment, item: Item, cells: [Cell], position: Int) {
+  require are_in_order(cells) and 0 <= position < cells.size
+  require bar.is_over(cells[position]) and other.is_over(cells[position])
   require only_stops_for_counts(bar, item, cells) and follows_item(bar, item, cells)
   require every cell in cells {
     if other.is_over(cell) { item.covers(cell.number) and not cell.hidden.has(bar.item) }
@@ -169,19 +176,19 @@ proof fn is_inside(
   lane_count: Int,
   bar: Segment,
   other: Segment,
-  place: Int,
+  position: Int,
 ) {
   require are_both_right(a, b, items, lane_count) and passes_on_counts(b, a)
   require a.segments.has(bar) and b.segments.has(other) and bar.item == other.item
-  require 0 <= place < a.cells.size
-    and bar.is_over(a.cells[place])
-    and other.is_over(a.cells[place])
+  require 0 <= position < a.cells.size
+    and bar.is_over(a.cells[position])
+    and other.is_over(a.cells[position])
 
   claim every cell in b.cells {
     if bar.is_over(cell) { other.is_over(cell) }
   }
 
-  reaches_as_far(other, bar, items[bar.item], b.cells, place)
+  reaches_as_far(other, bar, items[bar.item], b.cells, position)
 }
 
 spec fn has_match(bars: [Segment], bar: Segment, cells: [Cell]) -> Bool {
@@ -195,15 +202,15 @@ proof fn bars_agree(a: Row, b: Row, items: [Item], lane_count: Int, bar: Segment
 
   claim has_match(b.segments, bar, a.cells)
 
-  prove every place, cell in a.cells {
+  prove every position, cell in a.cells {
     if bar.is_over(cell) { has_match(b.segments, bar, a.cells) }
   } by {
-    is_shown_or_hidden(b, items, bar.item, place)
+    is_shown_or_hidden(b, items, bar.item, position)
     prove every other in b.segments {
       if other.item == bar.item and other.is_over(cell) { bar.matches(other, a.cells) }
     } by {
-      is_inside(a, b, items, lane_count, bar, other, place)
-      is_inside(b, a, items, lane_count, other, bar, place)
+      is_inside(a, b, items, lane_count, bar, other, position)
+      is_inside(b, a, items, lane_count, other, bar, position)
     }
   }
 }
@@ -264,10 +271,12 @@ proof fn hidden_items_agree(a: Row, b: Row, items: [Item], lane_count: Int) {
 
   claim a.cells == b.cells
 
-  prove every place in 0..a.cells.size { a.cells[place].hidden == b.cells[place].hidden } by {
+  prove every position in 0..a.cells.size {
+    a.cells[position].hidden == b.cells[position].hidden
+  } by {
     same_members_sorted(
-      a.cells[place].hidden,
-      b.cells[place].hidden,
+      a.cells[position].hidden,
+      b.cells[position].hidden,
       (x, y) => chooses_before(x, y, items, a.pins_first),
     )
   }
@@ -317,22 +326,24 @@ proof fn orders_agree(a: Row, b: Row, items: [Item], lane_count: Int) {
   }
 }
 
-proof fn cells_agree(a: [Cell], b: [Cell], grid: Grid, at: Int) {
-  require grid.is_valid() and are_cells_of(a, grid, at) and are_cells_of(b, grid, at)
+proof fn cells_agree(a: [Cell], b: [Cell], grid: Grid, row_number: Int) {
+  require grid.is_valid()
+    and are_cells_of(a, grid, row_number)
+    and are_cells_of(b, grid, row_number)
 
   claim are_same_cells(a, b)
 
   same_members_sorted(a.map(cell => cell.number), b.map(cell => cell.number), (x, y) => x < y)
 }
 
-proof fn only_ends_can_differ(a: Row, b: Row, items: [Item], grid: Grid, at: Int) {
+proof fn only_ends_can_differ(a: Row, b: Row, items: [Item], grid: Grid, row_number: Int) {
   require grid.is_valid()
-  require are_cells_of(a.cells, grid, at) and a.keeps_the_rules(items, grid.lanes)
-  require are_cells_of(b.cells, grid, at) and b.keeps_the_rules(items, grid.lanes)
+  require are_cells_of(a.cells, grid, row_number) and a.keeps_the_rules(items, grid.lanes)
+  require are_cells_of(b.cells, grid, row_number) and b.keeps_the_rules(items, grid.lanes)
 
   claim a.matches(b)
 
-  cells_agree(a.cells, b.cells, grid, at)
+  cells_agree(a.cells, b.cells, grid, row_number)
   orders_agree(a, b, items, grid.lanes)
   orders_agree(b, a, items, grid.lanes)
   rows_agree(a, b, items, grid.lanes)

@@ -15,9 +15,9 @@ fn precedence(items: [Item], index: Int, pins_first: Bool) -> (Bool, Int, Int, I
 }
 
 fn check_order(items: [Item], indexes: [Int], pins_first: Bool) {
-  for at in 1..indexes.size {
-    earlier = indexes[at - 1]
-    later = indexes[at]
+  for i in 1..indexes.size {
+    earlier = indexes[i - 1]
+    later = indexes[i]
     if precedence(items, earlier, pins_first) <= precedence(items, later, pins_first) {
       fail OutOfOrder { earlier, later }
     }
@@ -26,9 +26,9 @@ fn check_order(items: [Item], indexes: [Int], pins_first: Bool) {
 
 // An item can only come up again straight away, in the same lane and further to the right.
 fn check_segment_order(items: [Item], bars: [Segment], pins_first: Bool) {
-  for at in 1..bars.size {
-    earlier = bars[at - 1]
-    later = bars[at]
+  for i in 1..bars.size {
+    earlier = bars[i - 1]
+    later = bars[i]
     is_next_part =
       earlier.item == later.item and earlier.lane == later.lane and earlier.last < later.first
     if not is_next_part { check_order(items, [earlier.item, later.item], pins_first) }
@@ -37,9 +37,9 @@ fn check_segment_order(items: [Item], bars: [Segment], pins_first: Bool) {
 
 fn check_apart(bars: [Segment]) {
   sorted = bars.sorted_by(bar => (bar.lane, bar.first))
-  for at in 1..sorted.size {
-    left = sorted[at - 1]
-    right = sorted[at]
+  for i in 1..sorted.size {
+    left = sorted[i - 1]
+    right = sorted[i]
     if left.lane == right.lane and right.first <= left.last {
       fail Overlap { lane: right.lane, cell: right.first }
     }

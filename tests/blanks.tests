@@ -20,7 +20,7 @@ test "a bar runs on to the end of one row, and from the start of the next" {
   grid = asking([6, 7], lanes: 3, cell_count: 14)
   expect rows_of([item(4, 9)], grid) == ["A 4-6> in 0", "<A 7-9 in 0"]
   expect columns_of([item(4, 9)], grid) == [(4, 3)]
-  expect columns_of([item(4, 9)], grid, row: 1) == [(0, 3)]
+  expect columns_of([item(4, 9)], grid, row_number: 1) == [(0, 3)]
 }
 
 test "blanks still aren't cells, and an item that's only on blanks appears nowhere" {
@@ -47,7 +47,7 @@ test "no bar runs past the grid's last cell" {
   grid = asking([0, 9, 10], lanes: 2, cell_count: 10)
   expect rows_of([item(-2, 12)], grid) == ["<A 0-6> in 0", "<A 7-9> in 0"]
   expect columns_of([item(-2, 12)], grid) == [(0, 7)]
-  expect columns_of([item(-2, 12)], grid, row: 1) == [(0, 3)]
+  expect columns_of([item(-2, 12)], grid, row_number: 1) == [(0, 3)]
 }
 
 test "bars run on in a row where pins go first" {
@@ -106,7 +106,7 @@ test "no bar runs on into a row that's all blank" {
   expect rows_of(items, grid) == ["A 5-6> in 0", "", "<A 14-15 in 0"]
   expect lay_out(items, grid).rows[1].cells.is_empty()
   expect columns_of(items, grid) == [(5, 2)]
-  expect columns_of(items, grid, row: 2) == [(0, 2)]
+  expect columns_of(items, grid, row_number: 2) == [(0, 2)]
 }
 
 test "one bar gets the blanks on both sides of a hidden column" {

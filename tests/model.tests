@@ -88,8 +88,8 @@ fn model_row(items: [Item], cells: List<Cell>, lanes: Int) -> Row {
 
 // Grows each bar in turn, a cell at a time, over its item's blanks that are free in its lane.
 fn run_on(edit bars: [Segment], items: [Item], cells: [Cell], blanks: [Cell]) {
-  for at in 0..bars.size {
-    bar = bars[at]
+  for i in 0..bars.size {
+    bar = bars[i]
     free = blanks.filter(cell => {
       covers(items[bar.item], cell.number)
         and not bars.any(other => other.lane == bar.lane and is_over(other, cell))
@@ -99,7 +99,7 @@ fn run_on(edit bars: [Segment], items: [Item], cells: [Cell], blanks: [Cell]) {
     var first = own[0], last = own[own.size - 1]
     while free.first_where(cell => cell.column == first.column - 1) is some(next) { first = next }
     while free.first_where(cell => cell.column == last.column + 1) is some(next) { last = next }
-    bars[at] = bar_over(items, bar.item, bar.lane, first, last)
+    bars[i] = bar_over(items, bar.item, bar.lane, first, last)
   }
 }
 
@@ -242,11 +242,11 @@ test "every three items in a short row, pinned or not, agree with the model" {
 fn expect_only_longer(row: Row, plain: Row) {
   expect row.cells == plain.cells and row.pins_first == plain.pins_first
   expect row.segments.size == plain.segments.size
-  for at, bar in row.segments {
-    short = plain.segments[at]
+  for i, bar in row.segments {
+    short = plain.segments[i]
     expect bar.item == short.item and bar.lane == short.lane
     expect bar.first <= short.first and short.last <= bar.last
-    for other in row.segments[..at] {
+    for other in row.segments[..i] {
       expect other.lane != bar.lane or other.last < bar.first or bar.last < other.first
     }
   }
@@ -263,7 +263,7 @@ test "bars that run on agree with the model, only grow and never overlap" (seed:
     asking = Grid { ..grid, run_over_blanks: true }
     layout = lay_out(items, asking)
     expect layout == model(items, asking)
-    for at, plain in lay_out(items, grid).rows { expect_only_longer(layout.rows[at], plain) }
+    for i, plain in lay_out(items, grid).rows { expect_only_longer(layout.rows[i], plain) }
   }
 }
 

@@ -30,8 +30,8 @@ fn row_text(row: Row) -> Text {
 pub fn rows_of(items: [Item], grid: Grid) -> List<Text> { lay_out(items, grid).rows.map(row_text) }
 
 // A row's segments, as (column, width).
-pub fn columns_of(items: [Item], grid: Grid, row: Int = 0) -> List<(Int, Int)> {
-  lay_out(items, grid).rows[row].segments.map(bar => (bar.column, bar.width))
+pub fn columns_of(items: [Item], grid: Grid, row_number: Int = 0) -> List<(Int, Int)> {
+  lay_out(items, grid).rows[row_number].segments.map(bar => (bar.column, bar.width))
 }
 
 // Draws each row as a line for each lane. Items are letters from a, with < and > where they
@@ -42,10 +42,10 @@ pub fn picture(items: [Item], grid: Grid) -> Text {
   for row in layout.rows {
     var slots = List.filled(grid.lanes, List<Text>.filled(layout.column_count, " . "))
     for bar in row.segments {
-      for at in 0..bar.width {
-        before = if at == 0 and bar.continues_before { "<" } else { " " }
-        after = if at == bar.width - 1 and bar.continues_after { ">" } else { " " }
-        slots[bar.lane][bar.column + at] = "{before}{Char(u8(97 + bar.item))}{after}"
+      for i in 0..bar.width {
+        before = if i == 0 and bar.continues_before { "<" } else { " " }
+        after = if i == bar.width - 1 and bar.continues_after { ">" } else { " " }
+        slots[bar.lane][bar.column + i] = "{before}{Char(u8(97 + bar.item))}{after}"
       }
     }
 

@@ -127,6 +127,6 @@ test "pins go first in a short last row" {
   expect rows_of(items, grid)
     == ["<A 1-3> in 0", "<A 5-7> in 0, C 7-7> in 1", "pins first: B 9-9> in 0, 9 hides AC"]
   expect lay_out(items, grid).column_count == 3
-  expect columns_of(items, grid, row: 1) == [(0, 3), (2, 1)]
-  expect columns_of(items, grid, row: 2) == [(0, 1)]
+  expect columns_of(items, grid, row_number: 1) == [(0, 3), (2, 1)]
+  expect columns_of(items, grid, row_number: 2) == [(0, 1)]
 }

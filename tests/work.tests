@@ -9,8 +9,8 @@ import ./notation { item }
 // each row, each different stretch of cells times the lanes that the row could fill.
 fn allowance(items: [Item], grid: Grid) -> Duration {
   var entries = items.size + grid.hidden_cells.size + grid.cell_count, covered = 0, tries = 0
-  for row in 0..grid.cell_count.ceil_div(grid.cells_per_row) {
-    start = row * grid.cells_per_row
+  for row_number in 0..grid.cell_count.ceil_div(grid.cells_per_row) {
+    start = row_number * grid.cells_per_row
     end = min(start + grid.cells_per_row, grid.cell_count)
     stretches = items
       .filter(item => item.first < end and item.last >= start)
@@ -79,14 +79,14 @@ test "a tall pile on one day gets its lanes quickly" {
 
 test "long bars in a wide row get their lanes quickly" {
   // Each starts before those that chose ahead of it, so it's a long way from its start to a clash.
-  items = List.filled_by(1_000, at => item(10 * at, 10 * at + 9_999, priority: at))
+  items = List.filled_by(1_000, i => item(10 * i, 10 * i + 9_999, priority: i))
   grid = Grid { cell_count: 20_000, cells_per_row: 20_000, lanes: Int.max_value() }
   expect lay_out_within(1s, items, grid).rows[0].segments.map(bar => (bar.item, bar.lane))
     == List.filled_by(items.size, lane => (items.size - 1 - lane, lane))
 }
 
 test "a pile of pins in the middle of long bars is found without walking along them" {
-  bars = List.filled_by(500, at => Item { first: at, last: at + 1_499 })
+  bars = List.filled_by(500, i => Item { first: i, last: i + 1_499 })
   items = bars + List.filled(500, Item { first: 1_000, last: 1_000, pinned: true })
   grid = Grid { cell_count: 2_000, cells_per_row: 2_000, lanes: 501 }
   row = lay_out_within(allowance(items, grid) * 2, items, grid).rows[0]
@@ -100,7 +100,7 @@ test "bars run on over a long stretch of blanks without walking along it" {
     cell_count: 4_000,
     cells_per_row: 4_000,
     lanes: Int.max_value(),
-    hidden_cells: List.filled_by(3_998, at => at + 1),
+    hidden_cells: List.filled_by(3_998, i => i + 1),
     run_over_blanks: true,
   }
 
