@@ -80,8 +80,8 @@ fn fill_lane(
   edit latest_lane: [Int],
   edit lanes: [Int?],
 ) {
-  proved require are_contenders(contenders, spans, lanes)
-    and only_leaders_lie_inside(spans, leaders)
+  proved require contenders.size > 0 and are_contenders(contenders, spans, lanes)
+  proved require only_leaders_lie_inside(spans, leaders)
   proved require lane >= 0 and are_below(lanes, lane) and never_collide(spans, lanes)
   proved require every span in spans { span.end <= latest_lane.size }
   proved require every latest in latest_lane { latest < lane }
@@ -93,10 +93,14 @@ fn fill_lane(
     if lanes[i] is none { is_blocked(spans, lanes, i, lane) }
   }
 
+  // Most lanes are only wanted by one group, which saves finding the leaders' starts.
+  if contenders[0] >= leaders or contenders[contenders.size - 1] < leaders {
+    offer_lane(spans, contenders, [], lane, edit latest_lane, edit lanes)
+    return
+  }
+
   split = contenders.partition_point(index => index < leaders)
   offer_lane(spans, contenders[..split], [], lane, edit latest_lane, edit lanes)
-  if split == contenders.size { return }
-
   leader_starts = starts_in_lane(spans, contenders[..split], lanes, lane)
   offer_lane(spans, contenders[split..], leader_starts, lane, edit latest_lane, edit lanes)
 }
