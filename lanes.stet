@@ -123,10 +123,11 @@ fn offer_lane(
 
   for turn, index in group {
     invariant is_filling(spans, lanes, latest_lane, lane)
+
+    // Each span that's had its turn either got the lane, or meets an earlier one that did.
     invariant have_chosen(group[..turn], spans, old lanes, lanes, lane)
 
     span = spans[index]
-    proof room_is_found(spans, group, turn, obstacles, old lanes, lanes, latest_lane, lane)
     if latest_lane[span.start] == lane or latest_lane[span.end - 1] == lane { continue }
     if span.holds_any(obstacles) { continue }
     lanes[index] = lane

@@ -84,30 +84,3 @@ spec fn are_obstacles(
       }
     }
 }
-
-// The next of the group meets a span in the lane exactly if offer_lane finds that it does.
-proof fn room_is_found(
-  spans: [Span],
-  group: [Int],
-  turn: Int,
-  obstacles: [Int],
-  before: [Int?],
-  lanes: [Int?],
-  latest_lane: [Int],
-  lane: Int,
-) {
-  require 0 <= turn < group.size and is_filling(spans, lanes, latest_lane, lane)
-  require are_next(group, before, lane) and are_obstacles(obstacles, group, spans, before, lane)
-  require only_adds(before, lanes, lane, group[..turn])
-
-  spec span = spans[group[turn]]
-
-  claim every i in 0..spans.size {
-    if lanes[i] == lane { i <= group[turn] }
-  }
-
-  claim (any i in 0..spans.size { lanes[i] == lane and spans[i].meets(span) })
-    == (latest_lane[span.start] == lane
-      or latest_lane[span.end - 1] == lane
-      or any position in obstacles { span.holds(position) })
-}
